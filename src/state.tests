@@ -1,0 +1,29 @@
+// These tests break each rule in `State.rules` on purpose. The routes never do, so nothing else
+// would notice if a rule were weakened or removed.
+
+// Returns whether the rules let `user_id` make this edit, starting from a State in which Ann owns
+// the team "red".
+fn is_allowed(user_id: Str, make_edit: fn(edit State)) -> Bool {
+  var before = State {}
+  before.teams.put("red", team_of("ann"))
+  var after = copy before, tx = saved_state.fake_tx(user_id, Moment.epoch())
+  make_edit(edit after)
+  saved_state.run_rules(before, after, edit tx)
+  tx.broken_rule is none
+}
+
+fn team_of(owner: Str) -> Team { Team { name: "Routers", owner } }
+
+test "only its owner changes a team" {
+  expect is_allowed("ann", state => state.teams.remove("red"))
+  expect not is_allowed("bo", state => state.teams.remove("red"))
+  expect not is_allowed("bo", state => state.teams.put("red", team_of("bo")))
+  expect not is_allowed("ann", state => state.teams.put("red", team_of("bo")))
+  expect is_allowed("bo", state => state.teams.put("blue", team_of("bo")))
+  expect not is_allowed("bo", state => state.teams.put("blue", team_of("ann")))
+}
+
+test "a member owns at most 50 teams" {
+  expect is_allowed("ann", state => for i in 1..50 { state.teams.put("{i}", team_of("ann")) })
+  expect not is_allowed("ann", state => for i in 1..51 { state.teams.put("{i}", team_of("ann")) })
+}
