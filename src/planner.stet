@@ -15,36 +15,125 @@ pub data LeftOut { driver: Driver, reason: Reason }
 pub data Plan { chosen: List<Driver>, left_out: List<LeftOut>, free: ByteCount }
 
 pub fn rounded_size(driver: Driver, block_size: BlockSize) -> Int {
+  // It's the smallest multiple of the block size that's at least the driver's size.
+  claim result % block_size == 0 and result - block_size < driver.size <= result
+
   driver.size.round_up(block_size)
 }
 
 // Among equal priorities the smaller goes first, which fits the most of them. The name settles the
 // rest, so that the order of the team's list never matters.
 fn ranked(drivers: [Driver], block_size: BlockSize) -> List<Driver> {
+  claim is_permutation(result, drivers)
+  claim every later in 0..result.size {
+    every earlier in 0..later { result[earlier].priority >= result[later].priority }
+  }
+
   drivers.sorted_by(driver => (-driver.priority, rounded_size(driver, block_size), driver.name[..]))
 }
 
 // The drivers chosen so far, arranged for finding a conflict without visiting each of them.
 type Conflicts {
-  chosen: Set<Text> = Set(),
-  barred_by: Map<Text, DriverName> = Map(),  // for each name, a chosen driver that declares it
+  chosen: Set<DriverName> = Set(),
+  // for each name, a chosen driver that declares it
+  barred_by: Map<DriverName, DriverName> = Map(),
+  drivers: ProofOnly<List<Driver>> = proof_only([]),
 }
+  claim every driver in @drivers { @chosen.has(driver.name) }
+  claim every driver in @drivers {
+    every name in driver.conflicts { @barred_by.has(name) }
+  }
+  claim every name in @chosen {
+    any driver in @drivers { driver.name == name }
+  }
+  claim every name, rival in @barred_by {
+    any driver in @drivers { driver.name == rival and driver.conflicts.has(name) }
+  }
 
 fn Conflicts.add(edit self, driver: Driver) {
+  claim @drivers == old @drivers + [driver]
+
+  @drivers = proof_only(@drivers + [driver])
   @chosen.add(driver.name)
   for name in driver.conflicts { @barred_by[name] = driver.name }
 }
 
 // Returns the name of a chosen driver that this one can't ship with.
 fn Conflicts.rival_of(self, driver: Driver) -> DriverName? {
+  claim match result {
+    some(name) => any rival in @drivers { rival.name == name and are_in_conflict(rival, driver) }
+    none => every other in @drivers { not are_in_conflict(other, driver) }
+  }
+
   if @barred_by.get(driver.name) is some(rival) { return rival }
   driver.conflicts.first_where(name => @chosen.has(name))
 }
 
+spec fn are_in_conflict(a: Driver, b: Driver) -> Bool {
+  a.conflicts.has(b.name) or b.conflicts.has(a.name)
+}
+
+spec fn are_compatible(drivers: [Driver]) -> Bool {
+  every later in 0..drivers.size {
+    every earlier in 0..later { not are_in_conflict(drivers[earlier], drivers[later]) }
+  }
+}
+
+// The room that the chosen drivers would leave if all those below `priority` were taken out.
+spec fn room_at(priority: Int, chosen: [Driver], manifest: Manifest) -> Int {
+  manifest.partition_size - chosen.sum(driver => {
+    if driver.priority >= priority { rounded_size(driver, manifest.block_size) } else { 0 }
+  })
+}
+
+spec fn has_true_reason(out: LeftOut, chosen: [Driver], manifest: Manifest) -> Bool {
+  size = rounded_size(out.driver, manifest.block_size)
+  match out.reason {
+    :too_big => size > manifest.partition_size
+    :conflict(name) => any rival in chosen {
+      rival.name == name
+        and rival.priority >= out.driver.priority
+        and are_in_conflict(rival, out.driver)
+    }
+    :outranked(room) =>
+      room_at(out.driver.priority, chosen, manifest) <= room < size <= manifest.partition_size
+  }
+}
+
 pub fn plan(manifest: Manifest) -> Plan {
+  // The chosen drivers fit, since `free` can't be negative, and no two of them conflict.
+  claim result.chosen.sum(driver => rounded_size(driver, manifest.block_size)) + result.free
+    == manifest.partition_size
+  claim are_compatible(result.chosen)
+
+  // Each driver is either chosen or left out, once, and the reason given is true.
+  claim is_permutation(result.chosen + result.left_out.map(out => out.driver), manifest.drivers)
+  claim every out in result.left_out { has_true_reason(out, result.chosen, manifest) }
+
+  // Whatever the reason says, a driver that's left out couldn't be added, even by giving up every
+  // lower-priority driver for it.
+  claim every out in result.left_out {
+    rounded_size(out.driver, manifest.block_size)
+        > room_at(out.driver.priority, result.chosen, manifest)
+      or any rival in result.chosen {
+        rival.priority >= out.driver.priority and are_in_conflict(rival, out.driver)
+      }
+  }
+
   var chosen = List<Driver>(), left_out = List<LeftOut>(), conflicts = Conflicts {}
   var free: ByteCount = manifest.partition_size
-  for driver in ranked(manifest.drivers, manifest.block_size) {
+  in_order = ranked(manifest.drivers, manifest.block_size)
+  for at, driver in in_order {
+    invariant chosen.sum(each => rounded_size(each, manifest.block_size)) + free
+      == manifest.partition_size
+    invariant are_compatible(chosen)
+    invariant conflicts.drivers == chosen
+    invariant is_permutation(chosen + left_out.map(out => out.driver), in_order[..at])
+    invariant every out in left_out { has_true_reason(out, chosen, manifest) }
+    invariant if at < in_order.size {
+      every each in chosen { each.priority >= in_order[at].priority }
+    }
+
     size = rounded_size(driver, manifest.block_size)
     if size > manifest.partition_size {
       left_out.push(LeftOut { driver, reason: :too_big })
