@@ -8,14 +8,21 @@ import server/auth
 import server/config
 import server/http
 import server/members
+import server/private_rows
 import server/saved_state
+import ./access
 import ./accounts
+import ./manifests
 import ./state { database }
 import ./teams
+
+// A team's rows can be read only through these functions, each of which claims whom it lets in.
+claim never uses private_rows.read_as except [access.as_member]
 
 fn add_routes(edit router: http.Router<Text>) {
   accounts.add_routes(edit router)
   teams.add_routes(edit router)
+  manifests.add_routes(edit router)
   router.health("/healthz", () => true)
 }
 

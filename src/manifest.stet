@@ -1,4 +1,5 @@
 // What a team states: its boot partition, and the drivers that compete for it.
+import error
 import json { Json }
 
 // A petabyte. Rounded up to a block it stays below 2^53, so every JSON reader gets it exactly.
@@ -18,4 +19,36 @@ pub data Driver is Json {
   conflicts: List<DriverName> = [],
 }
 
-pub data Manifest is Json { partition_size: ByteCount, block_size: BlockSize, drivers: List<Driver> }
+pub data Manifest is Json {
+  partition_size: ByteCount,
+  block_size: BlockSize,
+  drivers: List<Driver>,
+}
+
+const max_drivers = 10_000
+
+// Fails with 400, and the field at fault, if the list is too long or its names don't add up. A
+// conflict with an unlisted driver is refused because it may be a typo, which would let the two
+// ship together.
+pub fn Manifest.validate(self) {
+  if @drivers.size > max_drivers {
+    fail error.with_field(error.bad_request("can have at most 10,000 drivers"), "drivers")
+  }
+
+  var names = Set<Text>()
+  for at, driver in @drivers {
+    if names.has(driver.name) {
+      fail error.with_field(error.bad_request("is listed twice"), "drivers[{at}].name")
+    }
+
+    names.add(driver.name)
+  }
+
+  for at, driver in @drivers {
+    if driver.conflicts.find_where(name => name == driver.name or not names.has(name))
+        is some(bad) {
+      problem = error.bad_request("has to name another driver in the list")
+      fail error.with_field(problem, "drivers[{at}].conflicts[{bad}]")
+    }
+  }
+}

@@ -23,6 +23,21 @@ test "only its owner changes a team" {
   expect not is_allowed("bo", state => state.teams.put("blue", team_of("ann")))
 }
 
+fn revision_for(team_id: Str) -> Private<Revision> {
+  manifest = Manifest { partition_size: 0, block_size: 1, drivers: [] }
+  Private(team_id, Revision { id: "1", manifest })
+}
+
+test "only a team's people change its manifest" {
+  expect is_allowed("ann", state => state.manifests.put("red", revision_for("red")))
+  expect not is_allowed("bo", state => state.manifests.put("red", revision_for("red")))
+  expect not is_allowed("ann", state => state.manifests.put("blue", revision_for("blue")))
+}
+
+test "a manifest belongs to the team that it's saved for" {
+  expect not is_allowed("ann", state => state.manifests.put("red", revision_for("blue")))
+}
+
 test "a member owns at most 50 teams" {
   expect is_allowed("ann", state => for i in 1..50 { state.teams.put("{i}", team_of("ann")) })
   expect not is_allowed("ann", state => for i in 1..51 { state.teams.put("{i}", team_of("ann")) })
