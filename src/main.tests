@@ -42,6 +42,12 @@ fn one_driver(name: Str) -> Text {
   manifest_with(json.object().put("name", name).put("size", 1).put("priority", 1).finish())
 }
 
+// Has this driver, and a lower one that conflicts with it.
+fn with_rival(name: Str) -> Text {
+  drivers = `{"name":"NAME","size":1,"priority":2},{"name":"old","size":1,"priority":1,"conflicts":["NAME"]}`
+  manifest_with(drivers.replace("NAME", name))
+}
+
 test "a manifest reads back as it was saved" with scenarios {
   with_server(() => {
     ann = sign_up("ann")
@@ -113,11 +119,28 @@ test "whatever fails, a manifest is saved whole, and one that was acknowledged i
   })
 }
 
+test "the plan follows the latest manifest" with scenarios {
+  with_server(() => {
+    ann = sign_up("ann")
+    team = add_team(ann)
+    expect ann.get("{team}/plan").status() == 404
+    expect ann.get("{team}/plan").text_at("error") == "no_manifest"
+
+    for name in ["wifi", "audio"] {
+      revision = ann.put("{team}/manifest", with_rival(name)).text_at("revision")
+      plan = ann.get("{team}/plan")
+      expect plan.text_at("revision") == revision
+      expect plan.int_at("chosen.size") == 1 and plan.text_at("chosen.0.name") == name
+      expect plan.text_at("left_out.0.conflicts_with") == name
+    }
+  })
+}
+
 // The generated tests below find each route by themselves, starting from this.
 fn set_up_customer(name: Str) -> Customer {
   (owner, spare) = (sign_up(name), log_in(name))
   team = add_team(owner)
-  expect owner.put("{team}/manifest", one_driver(name)).status() == 200
+  expect owner.put("{team}/manifest", with_rival(name)).status() == 200
   Customer { people: [owner], leavers: [(spare, spare.new_request("POST", "/logout", ""))] }
 }
 

@@ -1,4 +1,5 @@
-// The routes for a team's manifest. It's replaced whole, so a build never sees half of an edit.
+// The routes for a team's manifest and its plan. A manifest is replaced whole, so a build never
+// sees half of an edit.
 import error
 import json { Json }
 import server/http { Request, Response, SignedIn }
@@ -6,10 +7,12 @@ import server/private_rows { Private }
 import server/verbs { Verbs }
 import ./access { Viewer }
 import ./manifest { Manifest }
+import ./report { Report }
 import ./state { database, Revision, State }
 
 pub fn add_routes(edit router: http.Router<Text>) {
   router.read("GET /teams/:team/manifest", show)
+  router.read("GET /teams/:team/plan", show_plan)
   router.with(http.Options { max_body: 2_000_000 }, group => {
     group.write("PUT /teams/:team/manifest", replace_manifest)
   })
@@ -49,4 +52,13 @@ fn replace_manifest(
     state.manifests.put(team, Private(team, Revision { id, manifest }))
     http.json_of(200, Saved { revision: id }).header("etag", version_of(id).etag())
   })
+}
+
+fn show_plan(caller: SignedIn<Text>, request: Request, team: Str) -> Report {
+  database.read(request, state => current_plan(state, access.as_member(state, caller, team)))
+}
+
+fn current_plan(state: State, viewer: Viewer) -> Report {
+  revision = current_revision(state, viewer)
+  report.report_on(revision.manifest, revision.id)
 }
