@@ -1,27 +1,99 @@
-// Signing up and logging in.
+// Accounts. Each is named by an email address, and gets its password only from a link that's mailed
+// there, whether its holder signed up, was invited or forgot the old one.
+import json { Json }
+import server/account
 import server/http { Anyone, NoLimit, Request, Response, SignedIn }
 import server/members
+import server/password_reset
+import server/rate
+import server/rules
+import server/saved_state { Tx }
 import server/verbs { Verbs }
-import ./state { database }
+import ./state { database, State }
 
-pub fn add_routes(edit router: http.Router<Text>) {
+// What the mailed links need from the operator. `site` is where people reach this server.
+pub data MailSettings { sender: Text, site: Url }
+
+pub fn add_routes(edit router: http.Router<Text>, mail_settings: MailSettings) {
+  router.write("POST /signup", sign_up)
+  router.write("POST /forgot", forgot_password)
   router.write("POST /logout", log_out)
 
   // These hash a password, so they get a longer time limit.
   router.with(members.slow, group => {
-    group.write("POST /join", join)
+    group.write("POST /password", set_password)
     group.write("POST /login", log_in)
+  })
+
+  router.background(() => mail_links(mail_settings))
+}
+
+fn mail_links(mail_settings: MailSettings) {
+  page = "{Str(mail_settings.site)}/choose-password"
+  password_reset.mail_codes(
+    mail_settings.sender,
+    database,
+    code => "To choose a new password, open this link within an hour:\n\n{page}#{code}\n",
+    subject: "Reset your Boot Partition Module Planner password",
+    invitation_text: code => {
+      "You signed up, or a team invited you. To choose your password, open this link within a week:\n\n{page}#{code}\n"
+    },
+    invitation_subject: "Your Boot Partition Module Planner account",
+  )
+}
+
+// This keeps strangers from filling someone's inbox.
+const min_invitation_interval = 10m
+
+// Returns the id of the account that has this address, adding one if there's none. If it has no
+// password yet, it's mailed a link to choose one.
+pub fn find_or_invite(edit state: State, edit tx: Tx, email: Str) -> Text {
+  if tx.members.by_name(email) is some(member) {
+    was_just_invited =
+      state.invited_at.get(member.id) is some(at) and tx.now - at < min_invitation_interval
+    if not member.invited or was_just_invited { return member.id }
+  }
+
+  // Anyone may cause this, since the link goes only to the address, and opens no account that's in
+  // use.
+  member = password_reset.invite(edit tx, email, members.allowed_by_app(), database)
+  state.invited_at.put(member.id, tx.now)
+  member.id
+}
+
+type SignUps {}
+SignUps is http.Limit { rate = rate.Rate { name: "sign_ups", n: 60, per: 1h } }
+
+pub type Email = Text where account.is_email(it), "has to be an email address"
+pub data Addressee is Json { email: Email }
+
+// This and `forgot_password` reply the same whether or not the address has an account.
+fn sign_up(_: Anyone<SignUps>, request: Request, addressee: Addressee) -> Response {
+  database.write(request, rules.no_caller(), (state, tx) => {
+    _ = find_or_invite(edit state, edit tx, addressee.email)
+    http.empty(202)
   })
 }
 
-// server/members limits these two itself. Give any other route that lets anyone write a rate limit
-// (`stet doc http.Limit`).
-fn join(_: Anyone<NoLimit>, request: Request) -> Response {
-  members.sign_up_by_name(request, database)
+// The library limits this and the next two itself.
+fn forgot_password(_: Anyone<NoLimit>, request: Request, addressee: Addressee) -> Response {
+  password_reset.request_code(request, addressee.email, database)
+  http.empty(202)
 }
 
-fn log_in(_: Anyone<NoLimit>, request: Request) -> Response {
-  members.log_in_by_name(request, database)
+data NewPassword is Json { code: Text, password: account.Password }
+
+fn set_password(_: Anyone<NoLimit>, request: Request, new: NewPassword) -> Response {
+  password_reset.finish(request, new.code, new.password, database, (_, _) => http.empty(204))
+}
+
+data Credentials is Json { email: Text, password: account.Password }
+data LoggedIn is Json { id: Text, email: Text }
+
+fn log_in(_: Anyone<NoLimit>, request: Request, given: Credentials) -> Response {
+  members.log_in(request, members.Login(given.email, given.password), database, (_, member) => {
+    http.json_of(200, LoggedIn { id: member.id, email: member.name })
+  })
 }
 
 fn log_out(caller: SignedIn<Text>, request: Request) -> Response {

@@ -3,15 +3,17 @@
 
 import cores
 import settings
+import smtp
 import system
 import server/auth
 import server/config
 import server/http
+import server/mail
 import server/members
 import server/private_rows
 import server/saved_state
 import ./access
-import ./accounts
+import ./accounts { MailSettings }
 import ./manifests
 import ./state { database }
 import ./teams
@@ -19,8 +21,8 @@ import ./teams
 // A team's rows can be read only through these functions, each of which claims whom it lets in.
 claim never uses private_rows.read_as except [access.as_member]
 
-fn add_routes(edit router: http.Router<Text>) {
-  accounts.add_routes(edit router)
+fn add_routes(edit router: http.Router<Text>, mail_settings: MailSettings) {
+  accounts.add_routes(edit router, mail_settings)
   teams.add_routes(edit router)
   manifests.add_routes(edit router)
   router.health("/healthz", () => true)
@@ -30,25 +32,46 @@ fn sign_in(request: http.SignInRequest) -> auth.SignIn<Text> {
   members.identify_caller(request, database.members())
 }
 
+// A link is built from a setting, since a client controls the Host header.
+fn read_mail_settings() -> MailSettings {
+  site = settings.url("PUBLIC_URL") else fail settings.invalid("PUBLIC_URL", "is required")
+  sender = settings.text("MAIL_FROM") else fail settings.invalid("MAIL_FROM", "is required")
+  if smtp.Address.parse(sender) is none {
+    fail settings.invalid("MAIL_FROM", "has to be an email address")
+  }
+
+  MailSettings { sender: "{sender}", site: site.origin() }
+}
+
+fn open_relay() -> mail.Relay {
+  relay = mail.relay("SMTP")
+  if settings.has("SMTP_LOGIN") { relay.with_login_from_env("SMTP_LOGIN") } else { relay }
+}
+
 fn main() {
   system.private_file_modes()  // so that this machine's other users can't read what it saves
   host = settings.host("HOST") else "127.0.0.1"
   port = settings.port("PORT") else 8080
+  mail_settings = read_mail_settings()
   http_config = http.Config { max_body: 65_536 }
 
   // Check the settings first, since opening the data may upgrade it, and that can't be undone.
   http_config.validate(host)
-  with saved_state.Store = database.open() {
+  _ = open_relay()
+  options = saved_state.Options { members: members.Options { names: :confirmed_emails } }
+  with saved_state.Store = database.open(options) {
     cores.each(config.core_count(port), _ => {
-      http.serve(
-        host,
-        port,
-        http_config,
-        sign_in,
-        http.coded_errors,
-        add_routes,
-        store: database.upkeep(),
-      )
+      with mail.Transport = open_relay() {
+        http.serve(
+          host,
+          port,
+          http_config,
+          sign_in,
+          http.coded_errors,
+          router => add_routes(edit router, mail_settings),
+          store: database.upkeep(),
+        )
+      }
     })
   }
 }

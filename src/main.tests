@@ -3,18 +3,117 @@ import json
 import tasks
 import server/access_test { Customer }
 import server/request_search
-import server/scenarios { TestClient, anonymous, as_user, kill, start }
+import server/scenarios {
+  Reply, TestClient, anonymous, as_user, becomes_true, checkpoint, consistently, day, kill,
+  last_as_reply, mail_relay_address, start, wait,
+}
 import server/two_worlds
 
-fn with_server(scene: fn()) { scenarios.run(main, scene) }
-
-fn sign_up(name: Str) -> TestClient {
-  as_user(name).with_login(anonymous().post("/join", "name={name}&password={name}+password", :form))
+fn with_server(scene: fn()) {
+  mail_settings = [
+    "SMTP={mail_relay_address("smtp")}",
+    "MAIL_FROM=planner@example.com",
+    "PUBLIC_URL=https://planner.example.com",
+  ]
+  scenarios.run(main, settings: mail_settings, scene)
 }
 
-fn log_in(name: Str) -> TestClient {
-  as_user(name)
-    .with_login(anonymous().post("/login", "name={name}&password={name}+password", :form))
+fn address_of(name: Str) -> Text { json.object().put("email", "{name}@example.com").finish() }
+
+// Runs `step`, and returns the code in the link that it has mailed to this person.
+fn mailed_code(name: Str, step: fn()) -> Text {
+  since = checkpoint()
+  step()
+  expect becomes_true(20s, () => not since.outgoing_calls("MAIL {name}@example.com").is_empty())
+  body = last_as_reply(since.outgoing_calls("MAIL {name}@example.com")).body
+  (body.cut_text("https://planner.example.com/choose-password#").1
+    else panic("there's no link")).trim()
+}
+
+fn ask_for_code(path: Str, name: Str) -> Text {
+  mailed_code(name, () => {
+    expect anonymous().post(path, address_of(name)).status() == 202
+  })
+}
+
+fn set_password(code: Str, password: Str) -> Reply {
+  anonymous().post("/password", json.object().put("code", code).put("password", password).finish())
+}
+
+fn try_login(name: Str, password: Str) -> Reply {
+  anonymous().post(
+    "/login",
+    json.object().put("email", "{name}@example.com").put("password", password).finish(),
+  )
+}
+
+fn log_in(name: Str) -> TestClient { as_user(name).with_login(try_login(name, "{name} password")) }
+
+fn sign_up(name: Str) -> TestClient {
+  expect set_password(ask_for_code("/signup", name), "{name} password").status() == 204
+  log_in(name)
+}
+
+test "an account opens only by its mailed link, which works once" with scenarios {
+  with_server(() => {
+    since = checkpoint()
+    code = ask_for_code("/signup", "ann")
+    expect try_login("ann", "ann password").status() == 401
+    expect set_password("0".repeat(code.size), "ann password").status() == 403
+    expect set_password(code, "short").status() == 400
+
+    statuses = simulate(
+      only: [],
+      () => tasks.map_index(2, i => set_password(code, "ann password {i}").status()),
+    )
+    expect statuses.sorted() == [204, 403]
+    for i, status in statuses {
+      expect try_login("ann", "ann password {i}").status() == if status == 204 { 200 } else { 401 }
+    }
+
+    expect since.places_reached(code) == [:mail("ann@example.com")]
+  })
+}
+
+test "signing up again doesn't fill an inbox or touch an account that's in use" with scenarios {
+  with_server(() => {
+    _ = sign_up("ann")
+    wait(1h)
+    code = ask_for_code("/signup", "bo")
+    since = checkpoint()
+    for name in ["ann", "ANN", "bo"] {
+      expect anonymous().post("/signup", address_of(name)).status() == 202
+    }
+
+    expect consistently(20s, () => since.outgoing_calls("MAIL").is_empty())
+    expect try_login("ann", "ann password").status() == 200
+    expect set_password(code, "bo password").status() == 204
+    expect anonymous().post("/signup", `{"email":"cy"}`).text_at("field") == "email"
+  })
+}
+
+test "someone whose first link has expired can sign up again" with scenarios {
+  with_server(() => {
+    code = ask_for_code("/signup", "ann")
+    wait(8 * day)
+    expect set_password(code, "ann password").status() == 403
+    _ = sign_up("ann")
+  })
+}
+
+test "a reset link lasts an hour, and ends the old password and its sessions" with scenarios {
+  with_server(() => {
+    ann = sign_up("ann")
+    late = ask_for_code("/forgot", "ann")
+    wait(61m)
+    expect set_password(late, "a newer password").status() == 403
+
+    expect set_password(ask_for_code("/forgot", "ann"), "a newer password").status() == 204
+    expect ann.post("/teams", `{"name":"Routers"}`).status() == 401
+    expect try_login("ann", "ann password").status() == 401
+    expect try_login("ann", "a newer password").status() == 200
+    expect anonymous().post("/forgot", address_of("nobody")).status() == 202
+  })
 }
 
 test "a team is made once for each idempotency key, even across a crash" with scenarios {

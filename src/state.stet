@@ -18,10 +18,11 @@ TeamIndexes is store.Indexes<Text, Team> {
 // Each saved manifest gets a new `id`, so that an edit or a plan can say which one it came from.
 pub data Revision { id: Text, manifest: Manifest }
 
-// Both tables are keyed by the team's id.
+// Teams and manifests are keyed by the team's id, and `invited_at` by a member's.
 pub type State {
   teams: store.Table<Text, Team, store.InMemory, TeamIndexes> = store.Table(),
   pub manifests: store.Table<Text, Private<Revision>> = store.Table(),
+  pub invited_at: store.Table<Text, Moment> = store.Table(),
 }
 
 pub State is store.Tables
@@ -43,10 +44,11 @@ pub fn State.add_team(edit self, edit tx: Tx, name: TeamName) -> Text {
 
 pub State is saved_state.Stored {
   keeps_members = true
+  keeps_jobs = true
 
   fn rules(before: State, after: State, edit tx: Tx) {
     // A new table won't compile until it's listed here.
-    State { teams, manifests } = after
+    State { teams, manifests, invited_at: _ } = after
 
     by_owner = teams.all_changes(before.teams, (_, old_team, new_team) => {
       may_change_team(tx.user_id, old_team, new_team)
