@@ -15,6 +15,7 @@ import server/saved_state
 import ./access
 import ./accounts { MailSettings }
 import ./manifests
+import ./password_page
 import ./state { database }
 import ./teams
 
@@ -23,6 +24,7 @@ claim never uses private_rows.read_as except [access.as_member]
 
 fn add_routes(edit router: http.Router<Text>, mail_settings: MailSettings) {
   accounts.add_routes(edit router, mail_settings)
+  password_page.add_routes(edit router)
   teams.add_routes(edit router)
   manifests.add_routes(edit router)
   router.health("/healthz", () => true)

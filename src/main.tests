@@ -116,6 +116,26 @@ test "a reset link lasts an hour, and ends the old password and its sessions" wi
   })
 }
 
+fn submit_form(code: Str, password: Str) -> Reply {
+  anonymous().post("/choose-password", "code={code}&password={password.percent_encode()}", :form)
+}
+
+test "the link's page sets a password, and says what went wrong" with scenarios {
+  with_server(() => {
+    code = ask_for_code("/signup", "ann")
+    expect anonymous().get("/choose-password").contains("New password")
+
+    // The form comes back with its code, so they can try again.
+    too_short = submit_form(code, "short")
+    expect too_short.status() == 400 and too_short.contains(code)
+
+    expect submit_form(code, "ann password").contains("Your password is set.")
+    used = submit_form(code, "another password")
+    expect used.status() == 403 and used.contains("Ask for a new one.")
+    expect try_login("ann", "ann password").status() == 200
+  })
+}
+
 test "a team is made once for each idempotency key, even across a crash" with scenarios {
   with_server(() => {
     ann = sign_up("ann").with_header("idempotency-key", "k")
@@ -237,7 +257,9 @@ test "the plan follows the latest manifest" with scenarios {
 
 // The generated tests below find each route by themselves, starting from this.
 fn set_up_customer(name: Str) -> Customer {
-  (owner, spare) = (sign_up(name), log_in(name))
+  _ = sign_up(name)
+  expect submit_form(ask_for_code("/forgot", name), "{name} password").status() == 200
+  (owner, spare) = (log_in(name), log_in(name))
   team = add_team(owner)
   expect owner.put("{team}/manifest", with_rival(name)).status() == 200
   Customer { people: [owner], leavers: [(spare, spare.new_request("POST", "/logout", ""))] }
