@@ -3,19 +3,31 @@
 import error
 import server/http { SignedIn }
 import server/private_rows { Reader }
-import ./state { Revision, State }
+import ./state { Revision, State, Team }
 
 // The right to work with one team. A check can't be saved, so each read or change makes its own.
 pub check Viewer { reader: Reader }
 
+pub type Action = use_team | manage_team
+
 // Someone else's team gets 404, as if it didn't exist.
-pub fn as_member(state: State, caller: SignedIn<Text>, team_id: Str) -> Viewer {
-  claim succeeds == state.is_in_team(caller.id, team_id)
+pub fn as_member(state: State, caller: SignedIn<Text>, team_id: Str, action: Action) -> Viewer {
+  claim succeeds == match action {
+    :use_team => state.role(caller.id, team_id) is not none
+    :manage_team => state.role(caller.id, team_id) == some(:owner)
+  }
+
   claim if succeeds { result.reader.owner == team_id }
 
-  if not state.is_in_team(caller.id, team_id) { fail error.not_found() }
+  role = error.found(state.role(caller.id, team_id))
+  if action is :manage_team and role is not :owner {
+    fail error.forbidden("Only the team's owner may do that.", code: "owner_only")
+  }
+
   Viewer { reader: private_rows.read_as(team_id) }
 }
+
+pub fn Viewer.team(self, state: State) -> Team { error.found(state.team(@reader)) }
 
 // Returns none if the team hasn't saved a manifest yet.
 pub fn Viewer.revision(self, state: State) -> Revision? {

@@ -88,11 +88,11 @@ fn set_password(_: Anyone<NoLimit>, request: Request, new: NewPassword) -> Respo
 }
 
 data Credentials is Json { email: Text, password: account.Password }
-data LoggedIn is Json { id: Text, email: Text }
+data LoggedIn is Json { email: Text }
 
 fn log_in(_: Anyone<NoLimit>, request: Request, given: Credentials) -> Response {
   members.log_in(request, members.Login(given.email, given.password), database, (_, member) => {
-    http.json_of(200, LoggedIn { id: member.id, email: member.name })
+    http.json_of(200, LoggedIn { email: member.name })
   })
 }
 

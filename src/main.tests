@@ -5,7 +5,7 @@ import server/access_test { Customer }
 import server/request_search
 import server/scenarios {
   Reply, TestClient, anonymous, as_user, becomes_true, checkpoint, consistently, day, kill,
-  last_as_reply, mail_relay_address, start, wait,
+  last_as_reply, mail_relay_address, power_loss, set_peer, start, wait,
 }
 import server/two_worlds
 
@@ -255,6 +255,105 @@ test "the plan follows the latest manifest" with scenarios {
   })
 }
 
+// Returns the engineer's path.
+fn invite(owner: TestClient, team: Str, name: Str) -> Text {
+  expect owner.post("{team}/engineers", address_of(name)).status() == 204
+  "{team}/engineers/{name}@example.com"
+}
+
+// Invites someone who has no account, and has them set a password. Returns them and their path.
+fn add_engineer(owner: TestClient, team: Str, name: Str) -> (TestClient, Text) {
+  var path = ""
+  code = mailed_code(name, () => { path = invite(owner, team, name) })
+  expect set_password(code, "{name} password").status() == 204
+  (log_in(name), path)
+}
+
+test "an invited engineer edits the manifest, but doesn't manage the team" with scenarios {
+  with_server(() => {
+    ann = sign_up("ann")
+    team = add_team(ann)
+    (bo, _) = add_engineer(ann, team, "bo")
+    cy_path = invite(ann, team, "cy")
+    expect bo.get("/teams").text_at("teams.0.role") == "engineer"
+    expect bo.get(team).text_at("owner") == "ann@example.com"
+    expect bo.get(team).text_at("engineers.1") == "cy@example.com"
+    expect bo.put("{team}/manifest", one_driver("wifi")).status() == 200
+    expect ann.get("{team}/plan").text_at("chosen.0.name") == "wifi"
+
+    since = checkpoint()
+    expect bo.post("{team}/engineers", address_of("di")).status() == 403
+    expect bo.delete(cy_path).status() == 403
+    expect consistently(20s, () => since.outgoing_calls("MAIL di@example.com").is_empty())
+  })
+}
+
+test "someone with an account is added once, and keeps their password" with scenarios {
+  with_server(() => {
+    (ann, bo) = (sign_up("ann"), sign_up("bo"))
+    team = add_team(ann)
+    _ = add_team(bo)
+    since = checkpoint()
+    _ = simulate(only: [], () => tasks.map_index(2, i => invite(ann, team, ["bo", "BO"][i])))
+    expect ann.get(team).int_at("engineers.size") == 1
+    expect consistently(20s, () => since.outgoing_calls("MAIL").is_empty())
+
+    first = log_in("bo").get("/teams?limit=1")
+    second = bo.get("/teams?limit=1&from={first.text_at("next")}")
+    expect [first, second].map(page => page.text_at("teams.0.role")).sorted()
+      == ["engineer", "owner"]
+    expect second.json_at("next") == "null"
+  })
+}
+
+test "a team shows each address in lower case" with scenarios {
+  with_server(() => {
+    ann = sign_up("ann")
+    team = add_team(ann)
+    path = invite(ann, team, "Bo")
+    expect ann.get(team).text_at("engineers.0") == "bo@example.com"
+    expect ann.delete(path).status() == 204
+  })
+}
+
+test "an engineer who leaves or is removed loses the team at once, and the owner can't leave"
+    with scenarios {
+  with_server(() => {
+    ann = sign_up("ann")
+    team = add_team(ann)
+    (bo, bo_path) = add_engineer(ann, team, "bo")
+    repeater = bo.with_header("idempotency-key", "k")
+    expect repeater.put("{team}/manifest", one_driver("wifi")).status() == 200
+
+    expect each(ann, bo).delete(bo_path).status() == 204
+    for path in [team, "{team}/manifest", "{team}/plan"] { expect bo.get(path).status() == 404 }
+    expect bo.put("{team}/manifest", one_driver("audio")).status() == 404
+    expect repeater.put("{team}/manifest", one_driver("wifi")).status() == 409
+    expect bo.get("/teams").int_at("teams.size") == 0
+
+    expect ann.post("{team}/engineers", address_of("ann")).status() == 409
+    expect ann.delete("{team}/engineers/ann@example.com").status() == 409
+  })
+}
+
+test "an invitation outlasts a relay that's down and a power failure" with scenarios {
+  with_server(() => {
+    ann = sign_up("ann")
+    team = add_team(ann)
+    set_peer("smtp", :down)
+    _ = invite(ann, team, "bo")
+    wait(1s)
+    power_loss()
+    code = mailed_code("bo", () => {
+      set_peer("smtp", :ok)
+      start([])
+    })
+
+    expect set_password(code, "bo password").status() == 204
+    expect log_in("bo").get(team).status() == 200
+  })
+}
+
 // The generated tests below find each route by themselves, starting from this.
 fn set_up_customer(name: Str) -> Customer {
   _ = sign_up(name)
@@ -262,7 +361,16 @@ fn set_up_customer(name: Str) -> Customer {
   (owner, spare) = (log_in(name), log_in(name))
   team = add_team(owner)
   expect owner.put("{team}/manifest", with_rival(name)).status() == 200
-  Customer { people: [owner], leavers: [(spare, spare.new_request("POST", "/logout", ""))] }
+  (engineer, _) = add_engineer(owner, team, "{name}-engineer")
+  (leaver, leaver_path) = add_engineer(owner, team, "{name}-leaver")
+  Customer {
+    people: [owner, engineer],
+    refused: [(engineer, "POST DELETE /teams/:team/engineers/*")],
+    leavers: [
+      (spare, spare.new_request("POST", "/logout", "")),
+      (leaver, owner.new_request("DELETE", leaver_path, "")),
+    ],
+  }
 }
 
 test "each route keeps teams apart" with scenarios {

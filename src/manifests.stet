@@ -27,7 +27,7 @@ fn version_of(revision_id: Str) -> http.Version { http.Version { tag: revision_i
 
 fn show(caller: SignedIn<Text>, request: Request, team: Str) -> Response {
   database.read(request, state => {
-    revision = current_revision(state, access.as_member(state, caller, team))
+    revision = current_revision(state, access.as_member(state, caller, team, :use_team))
     http.json_of(200, revision.manifest).header("etag", version_of(revision.id).etag())
   })
 }
@@ -43,7 +43,7 @@ fn replace_manifest(
 ) -> Response {
   manifest.validate()
   database.write(request, caller, (state, tx) => {
-    current = access.as_member(state, caller, team).revision(state)
+    current = access.as_member(state, caller, team, :use_team).revision(state)
     if request.check_preconditions(current.map(revision => version_of(revision.id))) is not :full {
       fail error.new(412, "The manifest has changed since you read it.", code: "stale")
     }
@@ -55,7 +55,10 @@ fn replace_manifest(
 }
 
 fn show_plan(caller: SignedIn<Text>, request: Request, team: Str) -> Report {
-  database.read(request, state => current_plan(state, access.as_member(state, caller, team)))
+  database.read(
+    request,
+    state => current_plan(state, access.as_member(state, caller, team, :use_team)),
+  )
 }
 
 fn current_plan(state: State, viewer: Viewer) -> Report {

@@ -1,18 +1,37 @@
 // The stored data, and the rules that every change to it follows.
-import server/private_rows { Private }
+import error
+import server/http
+import server/private_rows { Private, Reader }
 import server/saved_state { Tx }
 import server/store
 import ./manifest { Manifest }
 
 pub type TeamName = Text where 1 <= it.size <= 200
 
-// `owner` is a member's id.
-pub data Team { name: TeamName, owner: Text }
+// `owner` and `engineers` are members' ids.
+pub data Team { name: TeamName, owner: Text, engineers: List<Text> = [] }
 
-data TeamIndexes { owner: store.Index<Text> }
+pub type Role = owner | engineer
+
+pub fn Team.role_of(self, member_id: Str) -> Role? {
+  claim (result == some(:owner)) == (@owner == member_id)
+  claim (result is none) == (@owner != member_id and not @engineers.has(member_id))
+
+  if @owner == member_id { :owner } else if @engineers.has(member_id) { :engineer } else { none }
+}
+
+fn Team.without(self, engineer_id: Str) -> Team {
+  Team { ..self, engineers: @engineers.filter(id => id != engineer_id) }
+}
+
+data TeamIndexes { owner: store.Index<Text>, person: store.Index<Text> }
 
 TeamIndexes is store.Indexes<Text, Team> {
-  fn add_keys(edit self, _id: Text, team: Team) { @owner.add(team.owner) }
+  fn add_keys(edit self, _id: Text, team: Team) {
+    @owner.add(team.owner)
+    @person.add(team.owner)
+    for id in team.engineers { @person.add(id) }
+  }
 }
 
 // Each saved manifest gets a new `id`, so that an edit or a plan can say which one it came from.
@@ -30,9 +49,38 @@ pub State is store.Tables
 pub const database = saved_state.Database<State>.new()
 
 const max_owned_teams = 50
+const max_engineers = 1_000
 
-pub fn State.is_in_team(self, member_id: Str, team_id: Str) -> Bool {
-  @teams.get(team_id) is some(team) and team.owner == member_id
+pub fn State.role(self, member_id: Str, team_id: Str) -> Role? {
+  (try @teams.get(team_id)).role_of(member_id)
+}
+
+pub fn State.team(self, reader: Reader) -> Team? { @teams.get(reader.owner) }
+
+// Returns a page of the teams that the caller is in, each with its id.
+pub fn State.teams_of(
+  self,
+  caller: http.SignedIn<Text>,
+  from: Str,
+  limit: Int,
+) -> store.Page<(Text, Team)> {
+  @teams.all_with_key(it => it.person, caller.id).page(from, limit, (id, team) => (id, team))
+}
+
+// This does nothing if they're in the team already.
+pub fn State.add_engineer(edit self, team_id: Str, member_id: Str) {
+  var team = error.found(@teams.get(team_id))
+  if team.role_of(member_id) is not none { return }
+  team.engineers.push(member_id)
+  @teams.put(team_id, team)
+}
+
+pub fn State.remove_engineer(edit self, team_id: Str, member_id: Str) {
+  team = error.found(@teams.get(team_id))
+  match error.found(team.role_of(member_id)) {
+    :owner => fail error.conflict("A team can't lose its owner.", code: "is_owner")
+    :engineer => @teams.put(team_id, team.without(member_id))
+  }
 }
 
 // Adds a team that belongs to whoever the change is for, and returns its id.
@@ -54,11 +102,11 @@ pub State is saved_state.Stored {
       may_change_team(tx.user_id, old_team, new_team)
     })
 
-    tx.guard_rule("only its owner changes a team", by_owner)
+    tx.guard_rule("only its owner changes a team, except that an engineer may leave", by_owner)
 
     by_team = manifests.all_changes(
       before.manifests,
-      (team_id, _, _) => before.is_in_team(tx.user_id, team_id),
+      (team_id, _, _) => before.role(tx.user_id, team_id) is not none,
     )
     tx.guard_rule("only a team's people change its manifest", by_team)
 
@@ -80,12 +128,27 @@ pub State is saved_state.Stored {
       within_quota,
       message: "You own too many teams.",
     )
+
+    within_size = teams.all_new_values(
+      before.teams,
+      team => team.engineers.size,
+      count => count <= max_engineers,
+    )
+    tx.guard_rule(
+      "a team has at most 1,000 engineers",
+      within_size,
+      message: "The team has too many engineers.",
+    )
   }
 }
 
 fn may_change_team(user_id: Str, old_team: Team?, new_team: Team?) -> Bool {
   match (old_team, new_team) {
-    (some(was), some(now)) => was.owner == user_id and now.owner == user_id
+    (some(was), some(now)) => if was.owner == user_id {
+      now.owner == user_id
+    } else {
+      now == was.without(user_id)
+    }
     (some(team), none) | (none, some(team)) => team.owner == user_id
     (none, none) => true
   }

@@ -2,10 +2,10 @@
 // would notice if a rule were weakened or removed.
 
 // Returns whether the rules let `user_id` make this edit, starting from a State in which Ann owns
-// the team "red".
-fn is_allowed(user_id: Str, make_edit: fn(edit State)) -> Bool {
+// the team "red", whose engineers are Cy and Di.
+fn is_allowed<E>(user_id: Str, make_edit: fn(edit State) fails E) -> Bool {
   var before = State {}
-  before.teams.put("red", team_of("ann"))
+  before.teams.put("red", Team { ..team_of("ann"), engineers: ["cy", "di"] })
   var after = copy before, tx = saved_state.fake_tx(user_id, Moment.epoch())
   make_edit(edit after)
   saved_state.run_rules(before, after, edit tx)
@@ -23,6 +23,23 @@ test "only its owner changes a team" {
   expect not is_allowed("bo", state => state.teams.put("blue", team_of("ann")))
 }
 
+test "an engineer may leave, but can't add or remove anyone else" {
+  expect is_allowed("ann", state => state.add_engineer("red", "bo"))
+  expect is_allowed("ann", state => state.remove_engineer("red", "cy"))
+  expect is_allowed("cy", state => state.remove_engineer("red", "cy"))
+  expect not is_allowed("cy", state => state.remove_engineer("red", "di"))
+  expect not is_allowed("cy", state => state.add_engineer("red", "bo"))
+  expect not is_allowed("bo", state => state.add_engineer("red", "bo"))
+  expect not is_allowed("cy", state => state.teams.remove("red"))
+}
+
+test "a team has at most 1,000 engineers" {
+  for count in [1_000, 1_001] {
+    team = Team { ..team_of("ann"), engineers: List.filled_by(count, i => "{i}") }
+    expect is_allowed("ann", state => state.teams.put("red", team)) == (count == 1_000)
+  }
+}
+
 fn revision_for(team_id: Str) -> Private<Revision> {
   manifest = Manifest { partition_size: 0, block_size: 1, drivers: [] }
   Private(team_id, Revision { id: "1", manifest })
@@ -30,6 +47,7 @@ fn revision_for(team_id: Str) -> Private<Revision> {
 
 test "only a team's people change its manifest" {
   expect is_allowed("ann", state => state.manifests.put("red", revision_for("red")))
+  expect is_allowed("cy", state => state.manifests.put("red", revision_for("red")))
   expect not is_allowed("bo", state => state.manifests.put("red", revision_for("red")))
   expect not is_allowed("ann", state => state.manifests.put("blue", revision_for("blue")))
 }

@@ -1,16 +1,102 @@
-// The routes for teams.
+// The routes for teams and the people in them.
+import error
 import json { Json }
+import unicode
 import server/http { Created, Reply, Request, Response, SignedIn }
+import server/members { Members }
+import server/rate
 import server/verbs { Verbs }
-import ./state { database, TeamName }
+import ./access
+import ./accounts { Addressee }
+import ./state { database, Role, TeamName }
 
-pub fn add_routes(edit router: http.Router<Text>) { router.write("POST /teams", create) }
+pub fn add_routes(edit router: http.Router<Text>) {
+  router.write("POST /teams", create)
+  router.read("GET /teams", list)
+  router.read("GET /teams/:team", show)
+  router.write("POST /teams/:team/engineers", invite)
+  router.write("DELETE /teams/:team/engineers/:email*", remove_engineer)
+}
 
 data NewTeam is Json { name: TeamName }
-data TeamResponse is Json { id: Text, name: Text }
+data TeamSummary is Json { id: Text, name: Text, role: Role }
 
 fn create(caller: SignedIn<Text>, request: Request, new: NewTeam) -> Response {
   database.write(request, caller, (state, tx) => {
-    Created(TeamResponse { id: state.add_team(edit tx, new.name), name: new.name }).respond()
+    id = state.add_team(edit tx, new.name)
+    Created(TeamSummary { id, name: new.name, role: :owner }).respond()
+  })
+}
+
+type PageSize = Int where 1 <= it <= 200
+data Wanted is http.Query { from: Text = "", limit: PageSize = 50 }
+
+data TeamPage { teams: List<TeamSummary>, next: Text? }
+TeamPage is Json { writes_null = true }
+
+fn list(caller: SignedIn<Text>, request: Request, wanted: Wanted) -> TeamPage {
+  database.read(request, state => {
+    page = state.teams_of(caller, wanted.from, wanted.limit)
+    teams = page.items.map(((id, team)) => {
+      role = team.role_of(caller.id) else panic("the index finds only a member's own teams")
+      TeamSummary { id, name: team.name, role }
+    })
+
+    TeamPage { teams, next: page.next }
+  })
+}
+
+// People are shown by address. Anyone can invite any address, and an account's id would tell them
+// whether it already had an account, since an id shows when it was made.
+data TeamDetails is Json { id: Text, name: Text, owner: Text, engineers: List<Text> }
+
+fn address_of(everyone: Members, id: Str) -> Text {
+  member = everyone.get(id) else panic("accounts are never removed")
+  unicode.fold_simple(member.name)  // An earlier spelling would give an account away too.
+}
+
+fn show(caller: SignedIn<Text>, team: Str) -> TeamDetails {
+  state = database.state()
+  found = access.as_member(state, caller, team, :use_team).team(state)
+
+  // This is read second, so it has every account that the team names.
+  everyone = database.members()
+  TeamDetails {
+    id: team,
+    name: found.name,
+    owner: address_of(everyone, found.owner),
+    engineers: found.engineers.map(id => address_of(everyone, id)),
+  }
+}
+
+// Each invitation may send a mail to an address of the caller's choosing.
+const invitations = rate.Rate { name: "invitations", n: 200, per: 1h }
+
+fn invite(caller: SignedIn<Text>, request: Request, team: Str, invitee: Addressee) -> Response {
+  rate.enforce(invitations, caller.id)
+  database.write(request, caller, (state, tx) => {
+    _ = access.as_member(state, caller, team, :manage_team)
+    id = accounts.find_or_invite(edit state, edit tx, invitee.email)
+    if id == tx.user_id { fail error.conflict("You own this team.", code: "is_owner") }
+    state.add_engineer(team, id)
+    http.empty(204)
+  })
+}
+
+// The owner removes anyone, and an engineer may leave.
+fn remove_engineer(
+  caller: SignedIn<Text>,
+  request: Request,
+  team: Str,
+  email: http.WithSlashes,
+) -> Response {
+  database.write(request, caller, (state, tx) => {
+    member = tx.members.by_name(email.text)
+    is_leaving = member is some(found) and found.id == caller.id
+    _ = access.as_member(state, caller, team, if is_leaving { :use_team } else { :manage_team })
+    id = error.found(member).id
+    state.remove_engineer(team, id)
+    tx.withhold_stored_responses(id)
+    http.empty(204)
   })
 }
