@@ -1,7 +1,9 @@
 // Who may do what. Handlers look inside a team's rows only through these functions.
 
 import error
+import server/api_keys
 import server/http { SignedIn }
+import server/members { Members }
 import server/private_rows { Reader }
 import ./state { Revision, State, Team }
 
@@ -24,6 +26,16 @@ pub fn as_member(state: State, caller: SignedIn<Text>, team_id: Str, action: Act
     fail error.forbidden("Only the team's owner may do that.", code: "owner_only")
   }
 
+  Viewer { reader: private_rows.read_as(team_id) }
+}
+
+// A build pipeline acts for the team whose key it sent. Only the plan's route accepts a key.
+pub fn as_pipeline(everyone: Members, caller: SignedIn<Text>) -> Viewer {
+  claim if succeeds {
+    api_keys.team_of(everyone, caller) == some(result.reader.owner)
+  }
+
+  team_id = api_keys.team_of(everyone, caller) else fail error.new(401, code: "key_revoked")
   Viewer { reader: private_rows.read_as(team_id) }
 }
 

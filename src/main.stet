@@ -14,18 +14,20 @@ import server/private_rows
 import server/saved_state
 import ./access
 import ./accounts { MailSettings }
+import ./keys
 import ./manifests
 import ./password_page
 import ./state { database }
 import ./teams
 
 // A team's rows can be read only through these functions, each of which claims whom it lets in.
-claim never uses private_rows.read_as except [access.as_member]
+claim never uses private_rows.read_as except [access.as_member, access.as_pipeline]
 
 fn add_routes(edit router: http.Router<Text>, mail_settings: MailSettings) {
   accounts.add_routes(edit router, mail_settings)
   password_page.add_routes(edit router)
   teams.add_routes(edit router)
+  keys.add_routes(edit router)
   manifests.add_routes(edit router)
   router.health("/healthz", () => true)
 }

@@ -4,8 +4,9 @@ import tasks
 import server/access_test { Customer }
 import server/request_search
 import server/scenarios {
-  Reply, TestClient, anonymous, as_user, becomes_true, checkpoint, consistently, day, kill,
-  last_as_reply, mail_relay_address, power_loss, set_peer, start, wait,
+  Reply, TestClient, anonymous, as_user, becomes_true, checkpoint, consistently,
+  count_writes_containing, day, kill, last_as_reply, mail_relay_address, power_loss, set_peer,
+  start, wait,
 }
 import server/two_worlds
 
@@ -354,6 +355,76 @@ test "an invitation outlasts a relay that's down and a power failure" with scena
   })
 }
 
+fn request_key(client: TestClient, team: Str, password: Str) -> Reply {
+  client.post(
+    "{team}/keys",
+    json.object().put("label", "{client.name}'s CI").put("password", password).finish(),
+  )
+}
+
+// Returns a pipeline that has a new key, and the key's path.
+fn add_pipeline(owner: TestClient, team: Str) -> (TestClient, Text) {
+  made = request_key(owner, team, "{owner.name} password")
+  pipeline = as_user("{owner.name}-ci").with_header("authorization", "Bearer {made.text_at("key")}")
+  (pipeline, "{team}/keys/{made.text_at("id")}")
+}
+
+test "a key gets its own team's plan and nothing else, until it's revoked" with scenarios {
+  with_server(() => {
+    ann = sign_up("ann")
+    (team, other_team) = (add_team(ann), add_team(ann))
+    (pipeline, key_path) = add_pipeline(ann, team)
+    expect ann.put("{other_team}/manifest", one_driver("audio")).status() == 200
+    expect pipeline.get("/plan").status() == 404
+    expect ann.put("{team}/manifest", with_rival("wifi")).status() == 200
+
+    power_loss()
+    start([])
+    expect pipeline.get("/plan").body == ann.get("{team}/plan").body
+    expect pipeline.get("{team}/manifest").status() == 401
+    expect pipeline.put("{team}/manifest", one_driver("audio")).status() == 401
+    expect pipeline.post("/teams", `{"name":"Routers"}`).status() == 401
+    expect anonymous().get("/plan").status() == 401 and ann.get("/plan").status() == 401
+
+    expect ann.delete(key_path.replace(team, other_team)).status() == 404
+    expect ann.delete(key_path).status() == 204
+    expect pipeline.get("/plan").status() == 401
+  })
+}
+
+test "only the owner makes a key, with their password, and it's shown once" with scenarios {
+  with_server(() => {
+    ann = sign_up("ann")
+    team = add_team(ann)
+    (bo, _) = add_engineer(ann, team, "bo")
+    expect request_key(bo, team, "bo password").status() == 403
+    expect request_key(sign_up("cy"), team, "cy password").status() == 404
+    expect request_key(ann, team, "a wrong guess").status() == 403
+
+    key = request_key(ann, team, "ann password").text_at("key")
+    listed = ann.get("{team}/keys")
+    expect listed.int_at("keys.size") == 1 and not listed.contains(key)
+    expect count_writes_containing(key) == 0
+  })
+}
+
+test "a build that runs during an edit gets the whole of one plan or the other" with scenarios {
+  with_server(() => {
+    ann = sign_up("ann")
+    team = add_team(ann)
+    (pipeline, _) = add_pipeline(ann, team)
+    expect ann.put("{team}/manifest", with_rival("wifi")).status() == 200
+    earlier = pipeline.get("/plan").body
+    replies = simulate(only: [], () => tasks.map_index(3, i => {
+      if i == 0 { ann.put("{team}/manifest", with_rival("audio")) } else { pipeline.get("/plan") }
+    }))
+
+    later = pipeline.get("/plan").body
+    expect later != earlier
+      and replies[1..].all(reply => reply.body == earlier or reply.body == later)
+  })
+}
+
 // The generated tests below find each route by themselves, starting from this.
 fn set_up_customer(name: Str) -> Customer {
   _ = sign_up(name)
@@ -363,12 +434,19 @@ fn set_up_customer(name: Str) -> Customer {
   expect owner.put("{team}/manifest", with_rival(name)).status() == 200
   (engineer, _) = add_engineer(owner, team, "{name}-engineer")
   (leaver, leaver_path) = add_engineer(owner, team, "{name}-leaver")
+  (pipeline, _) = add_pipeline(owner, team)
+  (old_pipeline, old_key_path) = add_pipeline(owner, team)
   Customer {
-    people: [owner, engineer],
-    refused: [(engineer, "POST DELETE /teams/:team/engineers/*")],
+    people: [owner, engineer, pipeline],
+    refused: [
+      (engineer, "POST DELETE /teams/:team/engineers/*"),
+      (engineer, "/teams/:team/keys/*"),
+      (pipeline, "/teams/*"),
+    ],
     leavers: [
       (spare, spare.new_request("POST", "/logout", "")),
       (leaver, owner.new_request("DELETE", leaver_path, "")),
+      (old_pipeline, owner.new_request("DELETE", old_key_path, "")),
     ],
   }
 }

@@ -13,6 +13,10 @@ import ./state { database, Revision, State }
 pub fn add_routes(edit router: http.Router<Text>) {
   router.read("GET /teams/:team/manifest", show)
   router.read("GET /teams/:team/plan", show_plan)
+  router.with(
+    http.Options { caller_kinds: ["team_key"] },
+    group => group.read("GET /plan", plan_for_build),
+  )
   router.with(http.Options { max_body: 2_000_000 }, group => {
     group.write("PUT /teams/:team/manifest", replace_manifest)
   })
@@ -59,6 +63,11 @@ fn show_plan(caller: SignedIn<Text>, request: Request, team: Str) -> Report {
     request,
     state => current_plan(state, access.as_member(state, caller, team, :use_team)),
   )
+}
+
+fn plan_for_build(caller: SignedIn<Text>, request: Request) -> Report {
+  viewer = access.as_pipeline(database.members(), caller)
+  database.read(request, state => current_plan(state, viewer))
 }
 
 fn current_plan(state: State, viewer: Viewer) -> Report {
