@@ -5,6 +5,7 @@ import server/api_keys
 import server/http { SignedIn }
 import server/members { Members }
 import server/private_rows { Reader }
+import server/saved_state { Tx }
 import ./state { Revision, State, Team }
 
 // The right to work with one team. A check can't be saved, so each read or change makes its own.
@@ -12,20 +13,36 @@ pub check Viewer { reader: Reader }
 
 pub type Action = use_team | manage_team
 
-// Someone else's team gets 404, as if it didn't exist.
-pub fn as_member(state: State, caller: SignedIn<Text>, team_id: Str, action: Action) -> Viewer {
-  claim succeeds == match action {
-    :use_team => state.role(caller.id, team_id) is not none
-    :manage_team => state.role(caller.id, team_id) == some(:owner)
+spec fn may(state: State, member_id: Str, team_id: Str, action: Action) -> Bool {
+  match action {
+    :use_team => state.role(member_id, team_id) is not none
+    :manage_team => state.role(member_id, team_id) == some(:owner)
   }
+}
 
-  claim if succeeds { result.reader.owner == team_id }
-
-  role = error.found(state.role(caller.id, team_id))
+// Someone else's team gets 404, as if it didn't exist.
+fn permit(state: State, member_id: Str, team_id: Str, action: Action) {
+  role = error.found(state.role(member_id, team_id))
   if action is :manage_team and role is not :owner {
     fail error.forbidden("Only the team's owner may do that.", code: "owner_only")
   }
+}
 
+pub fn as_member(state: State, caller: SignedIn<Text>, team_id: Str, action: Action) -> Viewer {
+  claim succeeds == may(state, caller.id, team_id, action)
+  claim if succeeds { result.reader.owner == team_id }
+
+  permit(state, caller.id, team_id, action)
+  Viewer { reader: private_rows.read_as(team_id) }
+}
+
+// The same for whoever a change is for. Use this inside one, so that the proofs of `State.rules`
+// know what was checked.
+pub fn as_writer(state: State, tx: Tx, team_id: Str, action: Action) -> Viewer {
+  claim succeeds == may(state, tx.user_id, team_id, action)
+  claim if succeeds { result.reader.owner == team_id }
+
+  permit(state, tx.user_id, team_id, action)
   Viewer { reader: private_rows.read_as(team_id) }
 }
 

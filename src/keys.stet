@@ -39,8 +39,8 @@ fn create(caller: SignedIn<Text>, request: Request, team: Str, new: NewKey) -> R
     database,
     password_grace: 0s,
     rights: :team(team),
-    (state, _, key) => {
-      _ = access.as_member(state, caller, team, :manage_team)
+    (state, tx, key) => {
+      _ = access.as_writer(state, tx, team, :manage_team)
       http.json_of(201, summarize(key))
     },
   )
@@ -55,7 +55,7 @@ fn list(caller: SignedIn<Text>, team: Str) -> KeyList {
 
 fn revoke(caller: SignedIn<Text>, request: Request, team: Str, id: Str) -> Response {
   database.write(request, caller, (state, tx) => {
-    _ = access.as_member(state, caller, team, :manage_team)
+    _ = access.as_writer(state, tx, team, :manage_team)
     api_keys.revoke(edit tx, :team(team), id)
     http.empty(204)
   })

@@ -21,7 +21,11 @@ import ./state { database }
 import ./teams
 
 // A team's rows can be read only through these functions, each of which claims whom it lets in.
-claim never uses private_rows.read_as except [access.as_member, access.as_pipeline]
+claim never uses private_rows.read_as except [
+  access.as_member,
+  access.as_writer,
+  access.as_pipeline,
+]
 
 fn add_routes(edit router: http.Router<Text>, mail_settings: MailSettings) {
   accounts.add_routes(edit router, mail_settings)

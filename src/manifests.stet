@@ -47,7 +47,7 @@ fn replace_manifest(
 ) -> Response {
   manifest.validate()
   database.write(request, caller, (state, tx) => {
-    current = access.as_member(state, caller, team, :use_team).revision(state)
+    current = access.as_writer(state, tx, team, :use_team).revision(state)
     if request.check_preconditions(current.map(revision => version_of(revision.id))) is not :full {
       fail error.new(412, "The manifest has changed since you read it.", code: "stale")
     }

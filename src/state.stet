@@ -21,6 +21,12 @@ pub fn Team.role_of(self, member_id: Str) -> Role? {
 }
 
 fn Team.without(self, engineer_id: Str) -> Team {
+  // The rule on leaving a team relies on this.
+  claim result.owner == @owner and result.name == @name
+  claim every id: Text {
+    result.engineers.has(id) == (@engineers.has(id) and id != engineer_id)
+  }
+
   Team { ..self, engineers: @engineers.filter(id => id != engineer_id) }
 }
 
@@ -102,25 +108,30 @@ pub State is saved_state.Stored {
       may_change_team(tx.user_id, old_team, new_team)
     })
 
-    tx.guard_rule("only its owner changes a team, except that an engineer may leave", by_owner)
+    kept_by_owner =
+      tx.keeps_rule("only its owner changes a team, except that an engineer may leave", by_owner)
+    proved require kept_by_owner
 
     by_team = manifests.all_changes(
       before.manifests,
       (team_id, _, _) => before.role(tx.user_id, team_id) is not none,
     )
-    tx.guard_rule("only a team's people change its manifest", by_team)
+    kept_by_team = tx.keeps_rule("only a team's people change its manifest", by_team)
+    proved require kept_by_team
 
     // A row's owner decides who can read it.
     readable_by_team = manifests.all_changes(before.manifests, (team_id, _, saved) => {
       if saved is some(row) { row.owner == team_id } else { true }
     })
 
-    tx.guard_rule("a manifest belongs to the team that it's saved for", readable_by_team)
+    kept_readable_by_team =
+      tx.keeps_rule("a manifest belongs to the team that it's saved for", readable_by_team)
+    proved require kept_readable_by_team
 
     within_quota = teams.all_new_values(
       before.teams,
       team => team.owner,
-      owner => { teams.count_by(it => it.owner, owner) <= max_owned_teams },
+      owner => teams.count_by(it => it.owner, owner) <= max_owned_teams,
     )
 
     tx.guard_rule(

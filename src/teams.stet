@@ -75,7 +75,7 @@ const invitations = rate.Rate { name: "invitations", n: 200, per: 1h }
 fn invite(caller: SignedIn<Text>, request: Request, team: Str, invitee: Addressee) -> Response {
   rate.enforce(invitations, caller.id)
   database.write(request, caller, (state, tx) => {
-    _ = access.as_member(state, caller, team, :manage_team)
+    _ = access.as_writer(state, tx, team, :manage_team)
     id = accounts.find_or_invite(edit state, edit tx, invitee.email)
     if id == tx.user_id { fail error.conflict("You own this team.", code: "is_owner") }
     state.add_engineer(team, id)
@@ -92,8 +92,8 @@ fn remove_engineer(
 ) -> Response {
   database.write(request, caller, (state, tx) => {
     member = tx.members.by_name(email.text)
-    is_leaving = member is some(found) and found.id == caller.id
-    _ = access.as_member(state, caller, team, if is_leaving { :use_team } else { :manage_team })
+    is_leaving = member is some(found) and found.id == tx.user_id
+    _ = access.as_writer(state, tx, team, if is_leaving { :use_team } else { :manage_team })
     id = error.found(member).id
     state.remove_engineer(team, id)
     tx.withhold_stored_responses(id)
