@@ -25,7 +25,9 @@ pub data Manifest is Json {
   drivers: List<Driver>,
 }
 
+// These bound the memory that a saved manifest takes, which the size of its JSON alone wouldn't.
 const max_drivers = 10_000
+const max_conflicts = 50_000
 
 // Fails with 400, and the field at fault, if the list is too long or its names don't add up. A
 // conflict with an unlisted driver is refused because it may be a typo, which would let the two
@@ -33,6 +35,13 @@ const max_drivers = 10_000
 pub fn Manifest.validate(self) {
   if @drivers.size > max_drivers {
     fail error.with_field(error.bad_request("can have at most 10,000 drivers"), "drivers")
+  }
+
+  if @drivers.sum(driver => driver.conflicts.size) > max_conflicts {
+    fail error.with_field(
+      error.bad_request("can declare at most 50,000 conflicts in all"),
+      "drivers",
+    )
   }
 
   var names = Set<Text>()

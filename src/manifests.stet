@@ -17,7 +17,7 @@ pub fn add_routes(edit router: http.Router<Text>) {
     http.Options { caller_kinds: ["team_key"] },
     group => group.read("GET /plan", plan_for_build),
   )
-  router.with(http.Options { max_body: 2_000_000 }, group => {
+  router.with(http.Options { max_body: 1_000_000, cpu: 1s }, group => {
     group.write("PUT /teams/:team/manifest", replace_manifest)
   })
 }

@@ -1,0 +1,131 @@
+#!/usr/bin/env python3
+"""Runs the built server from sign-up to a pipeline's plan, on the largest manifests that it takes.
+
+It starts in an empty folder, with the program's path in PROGRAM, and its port in PORT and URL.
+"""
+import json
+import os
+import random
+import re
+import subprocess
+import time
+import urllib.error
+import urllib.request
+from concurrent.futures import ThreadPoolExecutor
+
+URL = os.environ["URL"].rstrip("/")
+MAX_DRIVERS, MAX_CONFLICTS, MAX_BODY = 10_000, 50_000, 1_000_000
+LOGIN = {"email": "ann@example.com", "password": "a long password"}
+
+
+def start():
+    settings = {"SMTP": "log", "MAIL_FROM": "planner@example.com", "PUBLIC_URL": URL}
+    with open("log", "a") as log:
+        server = subprocess.Popen(
+            [os.environ["PROGRAM"]], env=os.environ | settings, stdout=subprocess.PIPE, stderr=log
+        )
+    assert server.stdout.readline().startswith(b"ready"), "the server didn't start"
+    return server
+
+
+def encode(value):
+    return json.dumps(value, separators=(",", ":")).encode()
+
+
+def call(expected_status, method, path, body=None, token=None):
+    headers = {"content-type": "application/json"} if body else {}
+    if token:
+        headers["authorization"] = f"Bearer {token}"
+    request = urllib.request.Request(URL + path, body and encode(body), headers, method=method)
+    try:
+        response = urllib.request.urlopen(request, timeout=60)
+    except urllib.error.HTTPError as refusal:
+        response = refusal
+    reply = response.read()
+    assert response.status == expected_status, (method, path, response.status, reply[:300])
+    return json.loads(reply) if reply else None
+
+
+def mailed_code():
+    for _ in range(300):
+        with open("log") as log:
+            if link := re.search(r'/choose-password#(\w+)"', log.read()):
+                return link[1]
+        time.sleep(0.1)
+    raise AssertionError("no link was mailed")
+
+
+def random_manifest(count, name_size, conflicts_each):
+    rng = random.Random(1)
+    names = [f"{i:x}".rjust(name_size, "-") for i in range(count)]
+    drivers = [
+        {
+            "name": name,
+            "size": rng.randrange(100_000) if rng.randrange(100) else 10**15,
+            "priority": rng.randrange(100),
+            "conflicts": [names[at - back] for back in rng.sample(range(1, count), conflicts_each)],
+        }
+        for at, name in enumerate(names)
+    ]
+    return {"partition_size": count * 4_000 + 1, "block_size": 4096, "drivers": drivers}
+
+
+def check_plan(manifest, plan):
+    """Checks the plan against the rules in SPEC.md."""
+    block, partition = manifest["block_size"], manifest["partition_size"]
+    drivers = {driver["name"]: driver for driver in manifest["drivers"]}
+    rounded = {name: -(-driver["size"] // block) * block for name, driver in drivers.items()}
+    rivals = {name: set(driver["conflicts"]) for name, driver in drivers.items()}
+    for name, driver in drivers.items():
+        for other in driver["conflicts"]:
+            rivals[other].add(name)
+
+    assert sorted(line["name"] for line in plan["chosen"] + plan["left_out"]) == sorted(drivers)
+    chosen = {line["name"] for line in plan["chosen"]}
+    used = sum(rounded[name] for name in chosen)
+    assert used == plan["used"] <= partition
+    assert not any(rivals[name] & chosen for name in chosen)
+    for name in drivers.keys() - chosen:
+        assert used + rounded[name] > partition or any(
+            drivers[rival]["priority"] >= drivers[name]["priority"] for rival in rivals[name] & chosen
+        )
+
+
+def main():
+    server = start()
+    try:
+        call(202, "POST", "/signup", {"email": LOGIN["email"]})
+        call(204, "POST", "/password", {"code": mailed_code(), "password": LOGIN["password"]})
+        token = call(200, "POST", "/login", LOGIN)["token"]
+        team = "/teams/" + call(201, "POST", "/teams", {"name": "Routers"}, token)["id"]
+        new_key = {"label": "CI", "password": LOGIN["password"]}
+        key = call(201, "POST", f"{team}/keys", new_key, token)["key"]
+
+        for shape in [(MAX_DRIVERS + 1, 4, 0), (MAX_CONFLICTS // 10 + 1, 4, 10)]:
+            refusal = call(400, "PUT", f"{team}/manifest", random_manifest(*shape), token)
+            assert refusal["field"] == "drivers"
+
+        # The longest names, the densest conflicts, and the most drivers and conflicts together.
+        for shape in [(2_150, 200, 1), (250, 16, 200), (MAX_DRIVERS, 4, 5)]:
+            manifest = random_manifest(*shape)
+            assert 0.9 * MAX_BODY < len(encode(manifest)) <= MAX_BODY, len(encode(manifest))
+            call(200, "PUT", f"{team}/manifest", manifest, token)
+            assert call(200, "GET", f"{team}/manifest", token=token) == manifest
+            with ThreadPoolExecutor(8) as builds:
+                plans = list(builds.map(lambda _: call(200, "GET", "/plan", token=key), range(8)))
+            check_plan(manifest, plans[0])
+            assert all(plan == plans[0] for plan in plans)
+
+        # The manifest and the key are really on the disk.
+        server.kill()
+        server.wait()
+        server = start()
+        assert call(200, "GET", "/plan", token=key) == plans[0]
+
+        server.terminate()
+        assert server.wait(30) == 0, "the server didn't stop cleanly"
+    finally:
+        server.kill()
+
+
+main()
