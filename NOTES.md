@@ -21,3 +21,26 @@
 6. Only a team's owner lets people in or makes keys. Someone who was removed, or a key that was
    revoked, gets nothing more.
 7. Only someone who can read a person's mail can set their password, and each link works once.
+
+## Other rules
+- A manifest is refused if it lists a name twice, or has a conflict that doesn't name another of its
+  drivers, since a typo there would let two drivers ship together. Names are compared exactly.
+- A manifest has at most 1 MB of JSON, 10,000 drivers and 50,000 declared conflicts. A name has 1 to
+  200 bytes. Sizes go from 0 to 10^15, and priorities from -10^15 to 10^15.
+- A block size is any number from 1 to 10^15, and needn't divide the partition's size. `free` then
+  includes the partial block at the end, which no driver can use.
+- A team with no manifest has no plan: it gets 404 `no_manifest`, so a build fails rather than ship
+  with no drivers. Only the latest manifest is kept.
+- Someone else's team gets 404, as if it didn't exist.
+- A person owns at most 50 teams, and may be an engineer in any number. A team has at most 1,000
+  engineers and 100 keys.
+- A team's owner can't leave or be replaced. Teams and accounts can't be renamed or deleted.
+- An invited person is in the team at once. If they already have a password they get no mail, and
+  find the team in their list. Addresses are compared without case, and shown in lower case.
+- No reply says whether an address has an account. Signing up with one that has a password sends nothing.
+- A first link lasts a week, and a reset link an hour. A newer link ends the older one. Asking again
+  in the same way within ten minutes sends nothing.
+- A reset ends the person's sessions, but not their teams' keys, so builds keep running. After a
+  stolen password, the owner should check the list of keys.
+- One client address may sign up 60 times an hour, and one person may invite 200 times an hour. One
+  person, or one team's keys, may have 128 requests open at once. Past those, a request gets 429.

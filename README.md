@@ -1,4 +1,105 @@
-# Boot partition module planner
+# Boot Partition Module Planner
 
-An HTTP service that picks the highest-priority optional drivers that fit a boot partition.
-SPEC.md describes it.
+An HTTP service that picks the highest-priority optional drivers that fit a boot partition. A team
+saves a *manifest*, which has the partition's size, its block size and the drivers. Its build
+pipelines then ask for the *plan*, which says what to include and why each other driver is left out.
+
+Drivers are ranked by priority, largest first, then by rounded size, smallest first, and then by
+name. Each is chosen if it can join those chosen ahead of it. Otherwise it gets the first of these:
+
+| `reason` | Meaning |
+|-|-|
+| `too_big` | Its rounded size is more than the whole partition |
+| `conflict` | It can't ship with the chosen driver in `conflicts_with`, whichever of them declared that |
+| `outranked` | The chosen drivers ahead of it left too little room |
+
+## Running it
+
+    stet build
+    SMTP=log MAIL_FROM=planner@example.com PUBLIC_URL=http://127.0.0.1:8080 tmp/main
+
+| Setting | Meaning |
+|-|-|
+| `SMTP` | The mail relay's HOST:PORT, or `log` to print each mail while you try it out |
+| `SMTP_LOGIN` | user:password@HOST, if the relay needs a login |
+| `MAIL_FROM` | The address that mail comes from |
+| `PUBLIC_URL` | The scheme, host and port at which people reach the server, for mailed links |
+| `HOST`, `PORT`, `DATA` | Where it listens and keeps its data: 127.0.0.1, 8080 and data/ by default |
+| `HOSTS`, `STET_BEHIND_PROXY` | In production, its host names, and `https` for the proxy that ends TLS |
+
+## A first plan
+
+Sign up, and open the mailed link to choose a password. Or send its CODE, the part after the #:
+
+    curl 127.0.0.1:8080/signup --json '{"email": "ann@example.com"}'
+    curl 127.0.0.1:8080/password --json '{"code": "CODE", "password": "a long password"}'
+
+The replies to these give you a TOKEN, a TEAM id and a KEY:
+
+    curl 127.0.0.1:8080/login --json '{"email": "ann@example.com", "password": "a long password"}'
+    curl 127.0.0.1:8080/teams -H 'Authorization: Bearer TOKEN' --json '{"name": "Routers"}'
+    curl 127.0.0.1:8080/teams/TEAM/keys -H 'Authorization: Bearer TOKEN' --json '{"label": "CI", "password": "a long password"}'
+
+Save a manifest, and ask as a pipeline would:
+
+    curl -X PUT 127.0.0.1:8080/teams/TEAM/manifest -H 'Authorization: Bearer TOKEN' --json '{
+      "partition_size": 16384, "block_size": 4096, "drivers": [
+        {"name": "wifi", "size": 9000, "priority": 9},
+        {"name": "wifi-old", "size": 2000, "priority": 7, "conflicts": ["wifi"]},
+        {"name": "audio", "size": 4097, "priority": 5}]}'
+    curl 127.0.0.1:8080/plan -H 'Authorization: Bearer KEY'
+
+```json
+{"revision": "…", "partition_size": 16384, "block_size": 4096, "used": 12288, "free": 4096,
+ "chosen": [{"name": "wifi", "priority": 9, "rounded_size": 12288}],
+ "left_out": [
+  {"name": "wifi-old", "priority": 7, "rounded_size": 4096, "reason": "conflict", "conflicts_with": "wifi",
+   "explanation": "It can't ship with wifi, which ranks ahead of it."},
+  {"name": "audio", "priority": 5, "rounded_size": 8192, "reason": "outranked",
+   "explanation": "It needs 8,192 bytes, and the drivers that rank ahead of it leave 4,096."}]}
+```
+
+## Routes
+
+| Route | Who | What it does |
+|-|-|-|
+| `POST /signup`, `POST /forgot` `{email}` | Anyone | Mails a link for a first password, or for a new one |
+| `GET`, `POST /choose-password` | Anyone | The page that the link opens |
+| `POST /password` `{code, password}` | Anyone | Does the same as that page |
+| `POST /login` `{email, password}` | Anyone | Returns a `token`, which `POST /logout` ends |
+| `POST /teams` `{name}` | Anyone logged in | Makes a team that they own |
+| `GET /teams?from=&limit=` | Anyone logged in | Lists their teams. Pass `next` as `from` for more |
+| `GET /teams/:team` | The team's people | Shows its owner and engineers |
+| `GET`, `PUT /teams/:team/manifest` | The team's people | Reads or replaces it. Send its ETag as If-Match to get 412 if someone else has edited it |
+| `GET /teams/:team/plan` | The team's people | Shows the plan |
+| `POST /teams/:team/engineers` `{email}` | Its owner | Adds an engineer, and mails a link if they have no password |
+| `DELETE /teams/:team/engineers/:email` | Its owner, or that engineer | Removes them |
+| `POST /teams/:team/keys` `{label, password}` | Its owner | Makes a `key`, which is shown just this once |
+| `GET /teams/:team/keys`, `DELETE /teams/:team/keys/:id` | Its owner | Lists or revokes keys |
+| `GET /plan` | A team's key | Shows that team's plan. A key can do nothing else |
+| `GET /healthz` | Anyone | Says that the server is up |
+
+An error is `{"error": code, "message": text}`, with a `field` if one is at fault. NOTES.md has the limits.
+
+## What's proved, and what's only tested
+
+**Proved of the planner, for every manifest:**
+- A rounded size is the smallest multiple of the block size that's at least the driver's size.
+- The chosen drivers' rounded sizes never add up to more than the partition.
+- No two chosen drivers conflict.
+- Every driver is chosen or left out, exactly once, and the reason that it's given is true.
+- A driver that's left out conflicts with a chosen one of equal or higher priority, or wouldn't fit
+  even if every lower-priority driver were taken out.
+
+**Proved of every route,** trusting the library's sign-in and store, and checked on each change too:
+- Only a team's owner changes who is in it, except that an engineer may leave.
+- Only a team's people change its manifest.
+
+It's also proved that the access checks open a team's rows only for its people or one of its keys, and
+the compiler checks that there's no other way to open a manifest.
+
+**Only tested:** how ties are broken (against trying every set of up to eight drivers), which reason
+is given when several apply, the exact room that an explanation quotes, refusing a bad manifest,
+turning a plan into JSON, that only the owner manages keys, that a key gets nothing but the plan,
+mailed links, and what survives a crash. The quotas are checked at run time. The password page's one
+line of script isn't tested.
