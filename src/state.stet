@@ -58,6 +58,13 @@ const max_owned_teams = 50
 const max_engineers = 1_000
 
 pub fn State.role(self, member_id: Str, team_id: Str) -> Role? {
+  // The access checks and the rules both rely on this.
+  claim if @teams.row(team_id) is some(team) {
+    result == team.role_of(member_id)
+  } else {
+    result is none
+  }
+
   (try @teams.get(team_id)).role_of(member_id)
 }
 
