@@ -126,7 +126,7 @@ pub fn plan(manifest: Manifest) -> Plan {
   for at, driver in in_order {
     invariant chosen.sum(each => rounded_size(each, manifest.block_size)) + free
       == manifest.partition_size
-    invariant are_compatible(chosen)
+    invariant are_compatible(chosen)  // A driver joins only if it has no rival among them.
     invariant conflicts.drivers == chosen
     invariant is_permutation(chosen + left_out.map(out => out.driver), in_order[..at])
     invariant every out in left_out { has_true_reason(out, chosen, manifest) }
