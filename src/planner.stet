@@ -11,7 +11,6 @@ pub type Reason =
 
 pub data LeftOut { driver: Driver, reason: Reason }
 
-// Both lists are in order of rank.
 pub data Plan { chosen: List<Driver>, left_out: List<LeftOut>, free: ByteCount }
 
 pub fn rounded_size(driver: Driver, block_size: BlockSize) -> Int {
@@ -21,13 +20,25 @@ pub fn rounded_size(driver: Driver, block_size: BlockSize) -> Int {
   driver.size.round_up(block_size)
 }
 
+// Whether `a` ranks ahead of `b`, or level with it, which only a driver of the same name does.
+//
 // Among equal priorities the smaller goes first, which fits the most of them. The name settles the
 // rest, so that the order of the team's list never matters.
+spec fn ranks_ahead(a: Driver, b: Driver, block_size: BlockSize) -> Bool {
+  if a.priority != b.priority { return a.priority > b.priority }
+  (a_size, b_size) = (rounded_size(a, block_size), rounded_size(b, block_size))
+  if a_size != b_size { a_size < b_size } else { a.name <= b.name }
+}
+
+spec fn is_ranked(drivers: [Driver], block_size: BlockSize) -> Bool {
+  every later in 0..drivers.size {
+    every earlier in 0..later { ranks_ahead(drivers[earlier], drivers[later], block_size) }
+  }
+}
+
 fn ranked(drivers: [Driver], block_size: BlockSize) -> List<Driver> {
   claim is_permutation(result, drivers)
-  claim every later in 0..result.size {
-    every earlier in 0..later { result[earlier].priority >= result[later].priority }
-  }
+  claim is_ranked(result, block_size)
 
   drivers.sorted_by(driver => (-driver.priority, rounded_size(driver, block_size), driver.name[..]))
 }
@@ -86,17 +97,29 @@ spec fn room_at(priority: Int, chosen: [Driver], manifest: Manifest) -> Int {
   })
 }
 
-spec fn has_true_reason(out: LeftOut, chosen: [Driver], manifest: Manifest) -> Bool {
+// The room that's left by the chosen drivers that rank ahead of this one.
+spec fn room_for(driver: Driver, chosen: [Driver], manifest: Manifest) -> Int {
+  block_size = manifest.block_size
+  manifest.partition_size - chosen.sum(each => {
+    if ranks_ahead(each, driver, block_size) { rounded_size(each, block_size) } else { 0 }
+  })
+}
+
+spec fn keeps_out(rival: Driver, driver: Driver, block_size: BlockSize) -> Bool {
+  ranks_ahead(rival, driver, block_size) and are_in_conflict(rival, driver)
+}
+
+// The reason is true, and it's the first that applies of too big, a conflict and being outranked.
+spec fn has_right_reason(out: LeftOut, chosen: [Driver], manifest: Manifest) -> Bool {
   size = rounded_size(out.driver, manifest.block_size)
   match out.reason {
     :too_big => size > manifest.partition_size
-    :conflict(name) => any rival in chosen {
-      rival.name == name
-        and rival.priority >= out.driver.priority
-        and are_in_conflict(rival, out.driver)
+    :conflict(name) => size <= manifest.partition_size and any rival in chosen {
+      rival.name == name and keeps_out(rival, out.driver, manifest.block_size)
     }
-    :outranked(room) =>
-      room_at(out.driver.priority, chosen, manifest) <= room < size <= manifest.partition_size
+    :outranked(room) => room == room_for(out.driver, chosen, manifest)
+      and room < size <= manifest.partition_size
+      and every other in chosen { not keeps_out(other, out.driver, manifest.block_size) }
   }
 }
 
@@ -106,9 +129,13 @@ pub fn plan(manifest: Manifest) -> Plan {
     == manifest.partition_size
   claim are_compatible(result.chosen)
 
-  // Each driver is either chosen or left out, once, and the reason given is true.
+  // Each driver is either chosen or left out, once, and is given the right reason.
   claim is_permutation(result.chosen + result.left_out.map(out => out.driver), manifest.drivers)
-  claim every out in result.left_out { has_true_reason(out, result.chosen, manifest) }
+  claim every out in result.left_out { has_right_reason(out, result.chosen, manifest) }
+
+  // Both lists are in order of rank.
+  claim is_ranked(result.chosen, manifest.block_size)
+  claim is_ranked(result.left_out.map(out => out.driver), manifest.block_size)
 
   // Whatever the reason says, a driver that's left out couldn't be added, even by giving up every
   // lower-priority driver for it.
@@ -129,9 +156,21 @@ pub fn plan(manifest: Manifest) -> Plan {
     invariant are_compatible(chosen)  // A driver joins only if it has no rival among them.
     invariant conflicts.drivers == chosen
     invariant is_permutation(chosen + left_out.map(out => out.driver), in_order[..at])
-    invariant every out in left_out { has_true_reason(out, chosen, manifest) }
-    invariant if at < in_order.size {
-      every each in chosen { each.priority >= in_order[at].priority }
+    invariant every out in left_out { has_right_reason(out, chosen, manifest) }
+    invariant is_ranked(chosen, manifest.block_size)
+    invariant is_ranked(left_out.map(out => out.driver), manifest.block_size)
+    invariant every later in at..in_order.size {
+      every each in chosen { ranks_ahead(each, in_order[later], manifest.block_size) }
+    }
+
+    invariant every later in at..in_order.size {
+      every out in left_out {
+        ranks_ahead(out.driver, in_order[later], manifest.block_size)
+      }
+    }
+
+    invariant every out in left_out {
+      if out.reason is :outranked(room) { free <= room }
     }
 
     size = rounded_size(driver, manifest.block_size)
