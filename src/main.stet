@@ -21,10 +21,12 @@ import ./state { database }
 import ./teams
 
 // A team's rows can be read only through these functions, each of which claims whom it lets in.
+// The rules read any manifest that's being saved, and give out only whether it passed.
 claim never uses private_rows.read_as except [
   access.as_member,
   access.as_writer,
   access.as_pipeline,
+  state.State.rules,
 ]
 
 fn add_routes(edit router: http.Router<Text>, mail_settings: MailSettings) {

@@ -29,10 +29,31 @@ pub data Manifest is Json {
 const max_drivers = 10_000
 const max_conflicts = 50_000
 
+// No name is listed twice, and each conflict names another driver in the list.
+pub spec fn Manifest.has_sound_names(self) -> Bool {
+  (every later in 0..@drivers.size {
+    every earlier in 0..later { @drivers[earlier].name != @drivers[later].name }
+  })
+    and every driver in @drivers {
+      every name in driver.conflicts {
+        name != driver.name and any other in @drivers { other.name == name }
+      }
+    }
+}
+
+// The limits are written out again, so that a slip in a constant doesn't change the claim too.
+spec fn Manifest.meets_requirements(self) -> Bool {
+  @has_sound_names()
+    and @drivers.size <= 10_000
+    and @drivers.sum(driver => driver.conflicts.size) <= 50_000
+}
+
 // Fails with 400, and the field at fault, if the list is too long or its names don't add up. A
 // conflict with an unlisted driver is refused because it may be a typo, which would let the two
 // ship together.
 pub fn Manifest.validate(self) {
+  claim succeeds == @meets_requirements()
+
   if @drivers.size > max_drivers {
     fail error.with_field(error.bad_request("can have at most 10,000 drivers"), "drivers")
   }
@@ -46,6 +67,15 @@ pub fn Manifest.validate(self) {
 
   var names = Set<Text>()
   for at, driver in @drivers {
+    invariant every name in names {
+      any earlier in 0..at { @drivers[earlier].name == name }
+    }
+
+    invariant every earlier in 0..at { names.has(@drivers[earlier].name) }
+    invariant every later in 0..at {
+      every earlier in 0..later { @drivers[earlier].name != @drivers[later].name }
+    }
+
     if names.has(driver.name) {
       fail error.with_field(error.bad_request("is listed twice"), "drivers[{at}].name")
     }
@@ -60,4 +90,11 @@ pub fn Manifest.validate(self) {
       fail error.with_field(problem, "drivers[{at}].conflicts[{bad}]")
     }
   }
+}
+
+pub fn Manifest.is_valid(self) -> Bool {
+  claim result == @meets_requirements()
+
+  @validate() catch _ { return false }
+  true
 }

@@ -135,6 +135,15 @@ pub State is saved_state.Stored {
       tx.keeps_rule("a manifest belongs to the team that it's saved for", readable_by_team)
     proved require kept_readable_by_team
 
+    // A plan names drivers, so a repeated or mistyped name could let two rivals ship together.
+    all_valid = manifests.all_changes(before.manifests, (_, _, saved) => {
+      row = saved else return true
+      row.read(private_rows.read_as(row.owner)) is some(revision) and revision.manifest.is_valid()
+    })
+
+    kept_valid = tx.keeps_rule("only a valid manifest is saved", all_valid)
+    proved require kept_valid
+
     within_quota = teams.all_new_values(
       before.teams,
       team => team.owner,

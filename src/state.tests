@@ -1,5 +1,6 @@
 // These tests break each rule in `State.rules` on purpose. The routes never do, so nothing else
 // would notice if a rule were weakened or removed.
+import ./manifest { Driver }
 
 // Returns whether the rules let `user_id` make this edit, starting from a State in which Ann owns
 // the team "red", whose engineers are Cy and Di.
@@ -40,8 +41,8 @@ test "a team has at most 1,000 engineers" {
   }
 }
 
-fn revision_for(team_id: Str) -> Private<Revision> {
-  manifest = Manifest { partition_size: 0, block_size: 1, drivers: [] }
+fn revision_for(team_id: Str, take drivers: List<Driver> = []) -> Private<Revision> {
+  manifest = Manifest { partition_size: 0, block_size: 1, drivers }
   Private(team_id, Revision { id: "1", manifest })
 }
 
@@ -54,6 +55,19 @@ test "only a team's people change its manifest" {
 
 test "a manifest belongs to the team that it's saved for" {
   expect not is_allowed("ann", state => state.manifests.put("red", revision_for("blue")))
+}
+
+fn may_save(drivers: [Driver]) -> Bool {
+  is_allowed("ann", state => state.manifests.put("red", revision_for("red", drivers)))
+}
+
+test "only a valid manifest is saved" {
+  wifi = Driver { name: "wifi", size: 1, priority: 1 }
+  rival = Driver { name: "wifi-old", size: 1, priority: 1, conflicts: ["wifi"] }
+  expect may_save([rival, wifi])
+  expect not may_save([wifi, rival, wifi])
+  expect not may_save([rival])
+  expect not may_save([Driver { ..wifi, conflicts: ["wifi"] }])
 }
 
 test "a member owns at most 50 teams" {
