@@ -60,6 +60,12 @@ pub fn Viewer.team(self, state: State) -> Team { error.found(state.team(@reader)
 
 // Returns none if the team hasn't saved a manifest yet.
 pub fn Viewer.revision(self, state: State) -> Revision? {
+  claim if state.manifests.row(@reader.owner) is some(row) {
+    result == row.read(@reader)
+  } else {
+    result is none
+  }
+
   stored = try state.manifests.get(@reader.owner)
   stored.read(@reader) else panic("a manifest belongs to the team that it's saved for")
 }

@@ -59,6 +59,10 @@ fn replace_manifest(
 }
 
 fn show_plan(caller: SignedIn<Text>, request: Request, team: Str) -> Report {
+  claim if succeeds {
+    any current_plan returned made { made == result }
+  }
+
   database.read(
     request,
     state => current_plan(state, access.as_member(state, caller, team, :use_team)),
@@ -66,11 +70,21 @@ fn show_plan(caller: SignedIn<Text>, request: Request, team: Str) -> Report {
 }
 
 fn plan_for_build(caller: SignedIn<Text>, request: Request) -> Report {
+  claim if succeeds {
+    any current_plan returned made { made == result }
+  }
+
   viewer = access.as_pipeline(database.members(), caller)
   database.read(request, state => current_plan(state, viewer))
 }
 
 fn current_plan(state: State, viewer: Viewer) -> Report {
+  claim if viewer.revision(state) is some(saved) {
+    succeeds and result == report.report_on(saved.manifest, saved.id)
+  } else {
+    fails
+  }
+
   revision = current_revision(state, viewer)
   report.report_on(revision.manifest, revision.id)
 }
