@@ -5,6 +5,7 @@ import cores
 import settings
 import smtp
 import system
+import server/api_keys
 import server/auth
 import server/config
 import server/http
@@ -28,6 +29,36 @@ claim never uses private_rows.read_as except [
   access.as_pipeline,
   state.State.rules,
 ]
+
+// Whether this request has found that the member owns the team. A team never changes its owner, so
+// that can't be out of date.
+spec fn is_checked_owner(member_id: Str, team_id: Str) -> Bool {
+  (any access.as_member(_, caller, team, action) returned _ {
+    caller.id == member_id and team == team_id and action is :manage_team
+  })
+    or any access.as_writer(_, tx, team, action) returned _ {
+      tx.user_id == member_id and team == team_id and action is :manage_team
+    }
+}
+
+// Only a team's owner makes, lists or revokes its keys. The library keeps those, so `State.rules`
+// can't see them.
+claim before api_keys.create(caller: caller, rights: rights) inside http.run_route {
+  rights is :team(team) and is_checked_owner(caller.id, team)
+}
+
+claim before api_keys.list(_, owner) inside http.run_route {
+  owner is :team(team) and any access.as_member(_, _, checked, action) returned _ {
+    checked == team and action is :manage_team
+  }
+}
+
+claim before api_keys.revoke(tx, owner) inside http.run_route {
+  owner is :team(team) and is_checked_owner(tx.user_id, team)
+}
+
+claim never uses api_keys.add except [api_keys.create]
+claim never uses api_keys.revoke_team_keys
 
 fn add_routes(edit router: http.Router<Text>, mail_settings: MailSettings) {
   accounts.add_routes(edit router, mail_settings)
