@@ -9,6 +9,7 @@ import server/scenarios {
   start, wait,
 }
 import server/two_worlds
+import ./model { Few, Sketch, Small }
 
 fn with_server(scene: fn()) {
   mail_settings = [
@@ -389,6 +390,24 @@ test "a key gets its own team's plan and nothing else, until it's revoked" with 
     expect ann.delete(key_path.replace(team, other_team)).status() == 404
     expect ann.delete(key_path).status() == 204
     expect pipeline.get("/plan").status() == 401
+  })
+}
+
+test "a pipeline gets the model's report on whatever manifest was saved" (
+  sketches: [Sketch],
+  room: Small,
+  block: Few,
+) with scenarios {
+  with_server(() => {
+    ann = sign_up("ann")
+    team = add_team(ann)
+    (pipeline, _) = add_pipeline(ann, team)
+    manifest = model.valid_manifest(sketches, room, block)
+    revision = ann.put("{team}/manifest", json.encode(manifest)).text_at("revision")
+    for reply in [pipeline.get("/plan"), ann.get("{team}/plan")] {
+      expect reply.text_at("revision") == revision
+      model.expect_right_report(reply.body, manifest)
+    }
   })
 }
 

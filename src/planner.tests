@@ -1,4 +1,5 @@
 import ./manifest { Priority }
+import ./model { best_set, drivers_from, Few, Sketch, Small }
 
 fn new_driver(name: Str, size: ByteCount, priority: Priority, conflicts: [Str] = []) -> Driver {
   Driver { name, size, priority, conflicts: conflicts.map(other => DriverName(other)) }
@@ -72,51 +73,6 @@ test "no drivers, and the largest numbers" {
   most = 1_000_000_000_000_000
   drivers = [new_driver("a", most, most), new_driver("b", 1, -most)]
   expect outcome(most, most - 1, drivers) == "b, a is too big"
-}
-
-// The model tries every set of drivers, and shares no code with the planner. Its numbers are small,
-// so that ties, conflicts and full partitions are common.
-type Few = Int where 0 <= it <= 7
-type Small = Int where 0 <= it <= 24
-data Sketch { size: Small, priority: Few, conflicts: (Few?, Few?) }
-
-fn drivers_from(sketches: [Sketch]) -> List<Driver> {
-  var drivers = List<Driver>()
-  for at, sketch in sketches.first_items(8) {
-    rivals = [sketch.conflicts.0, sketch.conflicts.1].filter_map(other => other)
-    conflicts = rivals.filter(other => other != at).map(other => DriverName("{other}"))
-    drivers.push(Driver { name: "{at}", size: sketch.size, priority: sketch.priority, conflicts })
-  }
-
-  drivers
-}
-
-fn space_for(driver: Driver, block_size: Int) -> Int {
-  var space = 0
-  while space < driver.size { space += block_size }
-  space
-}
-
-fn can_ship(set: [Driver], manifest: Manifest) -> Bool {
-  set.sum(driver => space_for(driver, manifest.block_size)) <= manifest.partition_size
-    and set.all(a => set.all(b => not a.conflicts.has(b.name)))
-}
-
-// Each driver is worth more than all of those behind it together.
-fn worth(driver: Driver, manifest: Manifest) -> Int {
-  space = space_for(driver, manifest.block_size)
-  2.pow(manifest.drivers.count(other => {
-    (other.priority, space, driver.name)
-      < (driver.priority, space_for(other, manifest.block_size), other.name)
-  }))
-}
-
-fn best_set(manifest: Manifest) -> List<Driver> {
-  var sets: List<List<Driver>> = [[]]
-  for driver in manifest.drivers { sets += sets.map(set => set + [driver]) }
-  shippable = sets.filter(set => can_ship(set, manifest))
-  shippable.max_by(set => set.sum(driver => worth(driver, manifest)))
-    else panic("the empty set ships")
 }
 
 test "the plan is the best of all the sets that could ship" (

@@ -1,3 +1,5 @@
+import ./model { Few, Sketch, Small }
+
 test "a report explains each kind of reason" {
   manifest = json.decode<Manifest>(
     `{"partition_size":16384,"block_size":4096,"drivers":[`
@@ -25,4 +27,9 @@ test "a report's numbers add up, and it has every driver" (manifest: Manifest) {
   expect report.used + report.free == manifest.partition_size
   names = report.chosen.map(line => line.name) + report.left_out.map(line => line.name)
   expect names.sorted() == manifest.drivers.map(driver => "{driver.name}").sorted()
+}
+
+test "a report's JSON agrees with the model" (sketches: [Sketch], room: Small, block: Few) {
+  manifest = model.valid_manifest(sketches, room, block)
+  model.expect_right_report(json.encode(report_on(manifest, "r1")), manifest)
 }

@@ -70,16 +70,24 @@ def random_manifest(count, name_size, conflicts_each):
     return {"partition_size": count * 4_000 + 1, "block_size": 4096, "drivers": drivers}
 
 
+def rounded_sizes(manifest):
+    block = manifest["block_size"]
+    return {driver["name"]: -(-driver["size"] // block) * block for driver in manifest["drivers"]}
+
+
+def rivals_by_name(manifest):
+    rivals = {driver["name"]: set(driver["conflicts"]) for driver in manifest["drivers"]}
+    for driver in manifest["drivers"]:
+        for other in driver["conflicts"]:
+            rivals[other].add(driver["name"])
+    return rivals
+
+
 def check_plan(manifest, plan):
     """Checks the plan against the rules in SPEC.md."""
-    block, partition = manifest["block_size"], manifest["partition_size"]
+    partition = manifest["partition_size"]
     drivers = {driver["name"]: driver for driver in manifest["drivers"]}
-    rounded = {name: -(-driver["size"] // block) * block for name, driver in drivers.items()}
-    rivals = {name: set(driver["conflicts"]) for name, driver in drivers.items()}
-    for name, driver in drivers.items():
-        for other in driver["conflicts"]:
-            rivals[other].add(name)
-
+    rounded, rivals = rounded_sizes(manifest), rivals_by_name(manifest)
     assert sorted(line["name"] for line in plan["chosen"] + plan["left_out"]) == sorted(drivers)
     chosen = {line["name"] for line in plan["chosen"]}
     used = sum(rounded[name] for name in chosen)
@@ -89,6 +97,40 @@ def check_plan(manifest, plan):
         assert used + rounded[name] > partition or any(
             drivers[rival]["priority"] >= drivers[name]["priority"] for rival in rivals[name] & chosen
         )
+
+
+def check_reasons(manifest, plan):
+    """Checks the order of the plan's lists, and each reason, against README.md."""
+    partition = manifest["partition_size"]
+    rounded, rivals = rounded_sizes(manifest), rivals_by_name(manifest)
+    chosen, left_out = iter(plan["chosen"]), iter(plan["left_out"])
+    ahead, room = set(), partition
+
+    def rank(driver):
+        return -driver["priority"], rounded[driver["name"]], driver["name"]
+
+    for driver in sorted(manifest["drivers"], key=rank):
+        name, size = driver["name"], rounded[driver["name"]]
+        expected = {"name": name, "priority": driver["priority"], "rounded_size": size}
+        if size <= room and not rivals[name] & ahead:
+            assert next(chosen) == expected
+            ahead.add(name)
+            room -= size
+            continue
+
+        line = next(left_out)
+        if size > partition:
+            expected["reason"] = "too_big"
+            why = f"It needs {size:,} bytes, and the whole partition has {partition:,}."
+        elif rivals[name] & ahead:
+            assert line["conflicts_with"] in rivals[name] & ahead
+            expected |= {"reason": "conflict", "conflicts_with": line["conflicts_with"]}
+            why = f"It can't ship with {line['conflicts_with']}, which ranks ahead of it."
+        else:
+            expected["reason"] = "outranked"
+            why = f"It needs {size:,} bytes, and the drivers that rank ahead of it leave {room:,}."
+        assert line == expected | {"explanation": why}, line
+    assert plan["free"] == room
 
 
 def main():
@@ -114,6 +156,7 @@ def main():
             with ThreadPoolExecutor(8) as builds:
                 plans = list(builds.map(lambda _: call(200, "GET", "/plan", token=key), range(8)))
             check_plan(manifest, plans[0])
+            check_reasons(manifest, plans[0])
             assert all(plan == plans[0] for plan in plans)
 
         # The manifest and the key are really on the disk.
