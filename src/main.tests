@@ -118,6 +118,40 @@ test "a reset link lasts an hour, and ends the old password and its sessions" wi
   })
 }
 
+test "a first link works until its week is up, and a reset link until its hour is" with scenarios {
+  with_server(() => {
+    (ann_code, bo_code) = (ask_for_code("/signup", "ann"), ask_for_code("/signup", "bo"))
+    wait(7 * day - 1m)
+    expect set_password(ann_code, "ann password").status() == 204
+    wait(2m)
+    expect set_password(bo_code, "bo password").status() == 403
+
+    reset_code = ask_for_code("/forgot", "ann")
+    wait(59m)
+    expect set_password(reset_code, "a newer password").status() == 204
+  })
+}
+
+test "asking again sends nothing for ten minutes, and then a link that ends the older one"
+    with scenarios {
+  with_server(() => {
+    (path, has_password) = each(("/signup", false), ("/forgot", false), ("/forgot", true))
+    if has_password { _ = sign_up("ann") } else { _ = ask_for_code("/signup", "ann") }
+    wait(11m)
+    older = ask_for_code(path, "ann")
+
+    wait(9m)
+    since = checkpoint()
+    expect anonymous().post(path, address_of("ann")).status() == 202
+    expect consistently(20s, () => since.outgoing_calls("MAIL").is_empty())
+
+    wait(1m)
+    newer = ask_for_code(path, "ann")
+    expect set_password(older, "a newer password").status() == 403
+    expect set_password(newer, "a newer password").status() == 204
+  })
+}
+
 fn submit_form(code: Str, password: Str) -> Reply {
   anonymous().post("/choose-password", "code={code}&password={password.percent_encode()}", :form)
 }
@@ -290,6 +324,19 @@ test "an invited engineer edits the manifest, but doesn't manage the team" with 
   })
 }
 
+test "a second invitation ends the first link, but not the first team's invitation" with scenarios {
+  with_server(() => {
+    ann = sign_up("ann")
+    (team, other_team) = (add_team(ann), add_team(ann))
+    older = mailed_code("bo", () => { _ = invite(ann, team, "bo") })
+    wait(11m)
+    newer = mailed_code("bo", () => { _ = invite(ann, other_team, "bo") })
+    expect set_password(older, "bo password").status() == 403
+    expect set_password(newer, "bo password").status() == 204
+    expect log_in("bo").get("/teams").int_at("teams.size") == 2
+  })
+}
+
 test "someone with an account is added once, and keeps their password" with scenarios {
   with_server(() => {
     (ann, bo) = (sign_up("ann"), sign_up("bo"))
@@ -424,6 +471,25 @@ test "only the owner makes a key, with their password, and it's shown once" with
     listed = ann.get("{team}/keys")
     expect listed.int_at("keys.size") == 1 and not listed.contains(key)
     expect count_writes_containing(key) == 0
+  })
+}
+
+test "a reset of the owner's password leaves the team's keys working" with scenarios {
+  with_server(() => {
+    ann = sign_up("ann")
+    team = add_team(ann)
+    (pipeline, key_path) = add_pipeline(ann, team)
+    expect ann.put("{team}/manifest", one_driver("wifi")).status() == 200
+
+    expect set_password(ask_for_code("/forgot", "ann"), "a newer password").status() == 204
+    expect ann.get("{team}/keys").status() == 401
+    expect pipeline.get("/plan").text_at("chosen.0.name") == "wifi"
+
+    // After a stolen password, the owner can still find the key and revoke it.
+    ann_again = as_user("ann").with_login(try_login("ann", "a newer password"))
+    expect key_path == "{team}/keys/{ann_again.get("{team}/keys").text_at("keys.0.id")}"
+    expect ann_again.delete(key_path).status() == 204
+    expect pipeline.get("/plan").status() == 401
   })
 }
 
