@@ -699,3 +699,66 @@ test "nobody else can tell that a team has a manifest" with scenarios {
     )
   })
 }
+
+// How far an account has got. The cases are in the order that they're set up, oldest first.
+type Standing = invitation_expired | invited_earlier | has_password | resetting | just_invited
+
+// The requests that name an address.
+type Probe = sign_up | forgot | log_in | invite | remove
+
+// A probe can change an account, so each one goes first on an address of its own.
+fn target_of(standing: Standing, first: Probe) -> Text { "{standing.name}-{first.name}" }
+
+fn make_accounts(owner: TestClient, team: Str, standing: Standing) {
+  for first in Probe.all {
+    // Its spelling could give an account away too.
+    name = target_of(standing, first).upper_ascii()
+    code = mailed_code(name, () => { _ = invite(owner, team, name) })
+    if standing is :has_password | :resetting {
+      expect set_password(code, "a secret password").status() == 204
+    }
+
+    if standing is :resetting { _ = ask_for_code("/forgot", name) }
+  }
+
+  if standing is :invitation_expired { wait(8 * day, jumps: 10) }
+  if standing is :invited_earlier { wait(11m, jumps: 10) }
+}
+
+fn send_probe(owner: TestClient, team: Str, probe: Probe, name: Str) -> Reply {
+  match probe {
+    :sign_up => anonymous().post("/signup", address_of(name))
+    :forgot => anonymous().post("/forgot", address_of(name))
+    :log_in => try_login(name, "a wrong guess")
+    :invite => owner.post("{team}/engineers", address_of(name))
+    :remove => owner.delete("{team}/engineers/{name}@example.com")
+  }
+}
+
+test "no reply says whether an address has an account" with scenarios {
+  set_time_limit(5m)
+  two_worlds.run(with_server, worlds => {
+    (ann, bo) = (sign_up("ann"), sign_up("bo"))
+    (ann_team, team) = (add_team(ann), add_team(bo))
+    _ = worlds.secretly(owner: ann, outsiders: [bo, anonymous()], () => {
+      for standing in Standing.all { make_accounts(ann, ann_team, standing) }
+      ann.get(ann_team)
+    })
+
+    for standing in Standing.all {
+      for first in Probe.all {
+        for step in 0..Probe.all.size {
+          probe = Probe.all[(Int(first) + step) % Probe.all.size]
+
+          // A probe that saves something takes longer, and later ids show the time. Timing isn't
+          // hidden (NOTES.md), so each probe is given the same second in both worlds.
+          _ = tasks.all(
+            () => send_probe(bo, team, probe, target_of(standing, first)),
+            () => wait(1s),
+          )
+          expect bo.get(team).status() == 200
+        }
+      }
+    }
+  })
+}
