@@ -48,6 +48,7 @@ pub fn as_writer(state: State, tx: Tx, team_id: Str, action: Action) -> Viewer {
 
 // A build pipeline acts for the team whose key it sent. Only the plan's route accepts a key.
 pub fn as_pipeline(everyone: Members, caller: SignedIn<Text>) -> Viewer {
+  claim succeeds == (api_keys.team_of(everyone, caller) is not none)
   claim if succeeds {
     api_keys.team_of(everyone, caller) == some(result.reader.owner)
   }

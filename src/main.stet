@@ -18,6 +18,7 @@ import ./accounts { MailSettings }
 import ./keys
 import ./manifests
 import ./password_page
+import ./privacy
 import ./state { database }
 import ./teams
 

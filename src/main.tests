@@ -690,11 +690,13 @@ test "no sequence of requests breaks a rule" (seed: request_search.Seed) with sc
 
 test "nobody else can tell that a team has a manifest" with scenarios {
   two_worlds.run(with_server, worlds => {
-    (ann, bo) = (sign_up("ann"), set_up_customer("bo").people[0])
+    (ann, other_team) = (sign_up("ann"), set_up_customer("bo").people)
     team = add_team(ann)
+    (removed, removed_path) = add_engineer(ann, team, "cy")
+    expect ann.delete(removed_path).status() == 204
     _ = worlds.secretly(
       owner: ann,
-      outsiders: [bo, anonymous()],
+      outsiders: other_team + [removed, anonymous()],
       () => ann.put("{team}/manifest", one_driver("wifi")),
     )
   })

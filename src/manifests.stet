@@ -30,10 +30,12 @@ fn current_revision(state: State, viewer: Viewer) -> Revision {
 fn version_of(revision_id: Str) -> http.Version { http.Version { tag: revision_id } }
 
 fn show(caller: SignedIn<Text>, request: Request, team: Str) -> Response {
-  database.read(request, state => {
-    revision = current_revision(state, access.as_member(state, caller, team, :use_team))
-    http.json_of(200, revision.manifest).header("etag", version_of(revision.id).etag())
-  })
+  database.read(request, state => manifest_reply(state, caller, team))
+}
+
+pub fn manifest_reply(state: State, caller: SignedIn<Text>, team: Str) -> Response {
+  revision = current_revision(state, access.as_member(state, caller, team, :use_team))
+  http.json_of(200, revision.manifest).header("etag", version_of(revision.id).etag())
 }
 
 data Saved is Json { revision: Text }
@@ -63,10 +65,11 @@ fn show_plan(caller: SignedIn<Text>, request: Request, team: Str) -> Report {
     any current_plan returned made { made == result }
   }
 
-  database.read(
-    request,
-    state => current_plan(state, access.as_member(state, caller, team, :use_team)),
-  )
+  database.read(request, state => plan_reply(state, caller, team))
+}
+
+pub fn plan_reply(state: State, caller: SignedIn<Text>, team: Str) -> Report {
+  current_plan(state, access.as_member(state, caller, team, :use_team))
 }
 
 fn plan_for_build(caller: SignedIn<Text>, request: Request) -> Report {
@@ -78,7 +81,7 @@ fn plan_for_build(caller: SignedIn<Text>, request: Request) -> Report {
   database.read(request, state => current_plan(state, viewer))
 }
 
-fn current_plan(state: State, viewer: Viewer) -> Report {
+pub fn current_plan(state: State, viewer: Viewer) -> Report {
   claim if viewer.revision(state) is some(saved) {
     succeeds and result == report.report_on(saved.manifest, saved.id)
   } else {
