@@ -727,18 +727,31 @@ fn make_accounts(owner: TestClient, team: Str, standing: Standing) {
   if standing is :invited_earlier { wait(11m, jumps: 10) }
 }
 
-fn send_probe(owner: TestClient, team: Str, probe: Probe, name: Str) -> Reply {
-  match probe {
-    :sign_up => anonymous().post("/signup", address_of(name))
-    :forgot => anonymous().post("/forgot", address_of(name))
-    :log_in => try_login(name, "a wrong guess")
-    :invite => owner.post("{team}/engineers", address_of(name))
-    :remove => owner.delete("{team}/engineers/{name}@example.com")
+fn send_probe(owner: TestClient, team: Str, probe: Probe, name: Str, key: Str? = none) {
+  var client = if probe is :invite | :remove { owner } else { anonymous() }
+  if key is some(text) { client = client.with_header("idempotency-key", text) }
+  guess = json.object().put("email", "{name}@example.com").put("password", "a guess").finish()
+
+  _ = match probe {
+    :sign_up => client.post("/signup", address_of(name))
+    :forgot => client.post("/forgot", address_of(name))
+    :log_in => client.post("/login", guess)
+    :invite => client.post("{team}/engineers", address_of(name))
+    :remove => client.delete("{team}/engineers/{name}@example.com")
   }
+
+  wait_for_next_second()
 }
+
+// A request that saves something takes longer, which would show in later dates and ids. Timing
+// isn't hidden (NOTES.md), so this brings the two worlds' clocks together again.
+fn wait_for_next_second() { wait(Duration.from_ms(1000 - checkpoint().at % 1000)) }
 
 test "no reply says whether an address has an account" with scenarios {
   set_time_limit(5m)
+
+  // These take a different time in each world, so only the scene's own probes can compare them.
+  probed_by_scene = ["POST /signup", "POST /forgot", "POST /teams/:team/engineers"]
   two_worlds.run(with_server, worlds => {
     (ann, bo) = (sign_up("ann"), sign_up("bo"))
     (ann_team, team) = (add_team(ann), add_team(bo))
@@ -747,20 +760,18 @@ test "no reply says whether an address has an account" with scenarios {
       ann.get(ann_team)
     })
 
+    wait_for_next_second()
     for standing in Standing.all {
       for first in Probe.all {
-        for step in 0..Probe.all.size {
-          probe = Probe.all[(Int(first) + step) % Probe.all.size]
+        // Whether a key was used up could tell whether its request saved anything.
+        target = target_of(standing, first)
+        for name in [target, target, "nobody"] { send_probe(bo, team, first, name, key: target) }
 
-          // A probe that saves something takes longer, and later ids show the time. Timing isn't
-          // hidden (NOTES.md), so each probe is given the same second in both worlds.
-          _ = tasks.all(
-            () => send_probe(bo, team, probe, target_of(standing, first)),
-            () => wait(1s),
-          )
+        for step in 1..Probe.all.size {
           expect bo.get(team).status() == 200
+          send_probe(bo, team, Probe.all[(Int(first) + step) % Probe.all.size], target)
         }
       }
     }
-  })
+  }, except: probed_by_scene)
 }
