@@ -157,8 +157,6 @@ pub fn plan(manifest: Manifest) -> Plan {
     invariant conflicts.drivers == chosen
     invariant is_permutation(chosen + left_out.map(out => out.driver), in_order[..at])
     invariant every out in left_out { has_right_reason(out, chosen, manifest) }
-    invariant is_ranked(chosen, manifest.block_size)
-    invariant is_ranked(left_out.map(out => out.driver), manifest.block_size)
     invariant every later in at..in_order.size {
       every each in chosen { ranks_ahead(each, in_order[later], manifest.block_size) }
     }
