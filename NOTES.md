@@ -10,6 +10,9 @@
 - **Does a team have more than one partition?** Here it has one, with one list of drivers. Someone
   who builds several images makes a team for each.
 - **Who may create a team?** Here anyone who can read mail at their address may sign up and do so.
+- **Does a reply's timing have to hide whether an address has an account?** Here it doesn't. Signing up
+  a new address saves more, and took about 1 ms longer when measured. Hiding that would mean holding
+  each sign-up, reset and invitation for a fixed time.
 
 ## Rules that must always hold
 1. The chosen drivers fit: their sizes, each rounded up to whole blocks, never add up to more than
@@ -29,6 +32,8 @@
   200 bytes. Sizes go from 0 to 10^15, and priorities from -10^15 to 10^15.
 - A block size is any number from 1 to 10^15, and needn't divide the partition's size. `free` then
   includes the partial block at the end, which no driver can use.
+- If several chosen drivers keep one out, `conflicts_with` names just one of them, which needn't be
+  the highest.
 - A team with no manifest has no plan: it gets 404 `no_manifest`, so a build fails rather than ship
   with no drivers. Only the latest manifest is kept.
 - Someone else's team gets 404, as if it didn't exist.
@@ -42,5 +47,6 @@
   in the same way within ten minutes sends nothing.
 - A reset ends the person's sessions, but not their teams' keys, so builds keep running. After a
   stolen password, the owner should check the list of keys.
-- One client address may sign up 60 times an hour, and one person may invite 200 times an hour. One
-  person, or one team's keys, may have 128 requests open at once. Past those, a request gets 429.
+- One client address may sign up 60 times an hour, and ask for a reset as often. One person may invite
+  200 times an hour. One person, or one team's keys, may have 128 requests open at once. Past those, a
+  request gets 429.

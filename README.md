@@ -87,19 +87,50 @@ An error is `{"error": code, "message": text}`, with a `field` if one is at faul
 - A rounded size is the smallest multiple of the block size that's at least the driver's size.
 - The chosen drivers' rounded sizes never add up to more than the partition.
 - No two chosen drivers conflict.
-- Every driver is chosen or left out, exactly once, and the reason that it's given is true.
+- Every driver is chosen or left out, exactly once, and both lists are in the order of rank above,
+  ties included.
+- A driver that's left out gets the first reason in the table that's true of it. A conflict names a
+  chosen rival that ranks ahead of it, and `outranked` has exactly the room that those ahead of it left.
 - A driver that's left out conflicts with a chosen one of equal or higher priority, or wouldn't fit
   even if every lower-priority driver were taken out.
 
-**Proved of every route,** trusting the library's sign-in and store, and checked on each change too:
+**Proved of the reply that has a plan:**
+- It's that plan line for line, with each name, priority, size, reason, `conflicts_with` and
+  explanation. `used` is the sum of the chosen lines, and `free` is the rest of the partition.
+- For a valid manifest, `chosen` never has two names of which one declares a conflict with the other.
+- Its JSON reads back as the same reply.
+- Both plan routes' handlers return this reply for a team's saved manifest and revision. That it's the
+  team that was asked for, that what's saved is what was sent, and the JSON's field names are only tested.
+
+**Proved of every route,** trusting the library's sign-in, store and keys:
 - Only a team's owner changes who is in it, except that an engineer may leave.
 - Only a team's people change its manifest.
+- Only a valid manifest is saved: it repeats no name, each conflict names another of its drivers, and
+  it's within the limits on drivers and conflicts. The check accepts every manifest that's like that.
+- A team's keys are made, listed or revoked only after that request has found that its caller owns the team.
 
-It's also proved that the access checks open a team's rows only for its people or one of its keys, and
-the compiler checks that there's no other way to open a manifest.
+The first three are checked on each change too. A server that refused everyone would keep all four, so
+that the right people get through is tested.
 
-**Only tested:** how ties are broken (against trying every set of up to eight drivers), which reason
-is given when several apply, the exact room that an explanation quotes, refusing a bad manifest,
-turning a plan into JSON, that only the owner manages keys, that a key gets nothing but the plan,
-mailed links, and what survives a crash. The quotas are checked at run time. The password page's one
-line of script isn't tested.
+**Proved of who sees a manifest:**
+- The access checks open a team's rows for its people and its keys, and for nobody else. The compiler
+  checks that the only other code to open a manifest is the store's check of one that's being saved.
+- Whether a team has a manifest, and what's in it, make no difference to what the manifest's GET or
+  either plan route tells an outsider, even in a refusal. This trusts those handlers to pass on the
+  real caller. For other routes it's only tested.
+
+**Checked at run time,** and tested: the limits on teams, engineers and keys, on a manifest's bytes,
+names and numbers, and those that answer 429.
+
+**Only tested:**
+- No reply says whether an address has an account. Whole replies are compared with and without one.
+- Mailed links: who gets one, how long it lasts, that it works once and that a newer one ends it.
+- A reset ends sessions but not keys. Making a key takes the owner's password, a key gets nothing but
+  the plan, and a revoked one gets nothing.
+- Which field a refusal of a manifest names, If-Match, and what survives a crash.
+
+Replies are also tested against a model that tries every set of up to eight drivers, and the largest
+manifests are run through the built server.
+
+**Neither:** no proof or test covers what a reply's timing gives away (see NOTES.md), or the password
+page's one line of script. The proofs don't say that a request can't panic or run out of time.
