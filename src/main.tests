@@ -230,6 +230,9 @@ test "a bad manifest is refused with the field at fault, and changes nothing" wi
       (manifest_with(`{"name":"","size":1,"priority":1}`), "drivers[0].name"),
       (manifest_with(`{"name":"a","size":1000000000000001,"priority":1}`), "drivers[0].size"),
       (manifest_with(`{"name":"a","size":1}`), "drivers[0].priority"),
+      (manifest_with(`{"name":"a","size":1,"priority":1000000000000001}`), "drivers[0].priority"),
+      (manifest_with(`{"name":"a","size":1,"priority":-1000000000000001}`), "drivers[0].priority"),
+      (manifest_with(good).replace("4096", "1000000000000001"), "block_size"),
       (manifest_with("{good},{good}"), "drivers[1].name"),
       (manifest_with(`{"name":"a","size":1,"priority":1,"conflict":["b"]}`), "drivers[0].conflict"),
       (
