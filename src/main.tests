@@ -21,14 +21,18 @@ fn mail_settings() -> List<Text> {
 
 fn with_server(scene: fn()) { scenarios.run(main, settings: mail_settings(), scene) }
 
-fn address_of(name: Str) -> Text { json.object().put("email", "{name}@example.com").finish() }
+fn addressee(email: Str) -> Text { json.object().put("email", email).finish() }
 
-// Runs `step`, and returns the code in the link that it has mailed to this person.
-fn mailed_code(name: Str, step: fn()) -> Text {
+fn address_of(name: Str) -> Text { addressee("{name}@example.com") }
+
+fn mailed_code(name: Str, step: fn()) -> Text { code_mailed_to("{name}@example.com", step) }
+
+// Runs `step`, and returns the code in the link that it has mailed to this address.
+fn code_mailed_to(email: Str, step: fn()) -> Text {
   since = checkpoint()
   step()
-  expect becomes_true(20s, () => not since.outgoing_calls("MAIL {name}@example.com").is_empty())
-  body = last_as_reply(since.outgoing_calls("MAIL {name}@example.com")).body
+  expect becomes_true(20s, () => not since.outgoing_calls("MAIL {email}").is_empty())
+  body = last_as_reply(since.outgoing_calls("MAIL {email}")).body
   (body.cut_text("https://planner.example.com/choose-password#").1
     else panic("there's no link")).trim()
 }
@@ -43,11 +47,10 @@ fn set_password(code: Str, password: Str) -> Reply {
   anonymous().post("/password", json.object().put("code", code).put("password", password).finish())
 }
 
-fn try_login(name: Str, password: Str) -> Reply {
-  anonymous().post(
-    "/login",
-    json.object().put("email", "{name}@example.com").put("password", password).finish(),
-  )
+fn try_login(name: Str, password: Str) -> Reply { try_login_at("{name}@example.com", password) }
+
+fn try_login_at(email: Str, password: Str) -> Reply {
+  anonymous().post("/login", json.object().put("email", email).put("password", password).finish())
 }
 
 fn log_in(name: Str) -> TestClient { as_user(name).with_login(try_login(name, "{name} password")) }
@@ -379,6 +382,31 @@ test "a team shows each address in lower case" with scenarios {
     path = invite(ann, team, "Bo")
     expect ann.get(team).text_at("engineers.0") == "bo@example.com"
     expect ann.delete(path).status() == 204
+  })
+}
+
+// σας.gr and σασ.gr are two domains, xn--mxa8ab.gr and xn--mxa9ab.gr, though they differ only as a
+// letter's two lower cases.
+test "an invitation doesn't let in someone at another domain that's spelled alike" with scenarios {
+  with_server(() => {
+    code = code_mailed_to("bo@xn--mxa9ab.gr", () => {
+      expect anonymous().post("/signup", addressee("bo@σασ.gr")).status() == 202
+    })
+
+    expect set_password(code, "eve password").status() == 204
+    eve = as_user("eve").with_login(try_login_at("bo@σασ.gr", "eve password"))
+
+    ann = sign_up("ann")
+    team = add_team(ann)
+    _ = ann.post("{team}/engineers", addressee("bo@σας.gr"))
+    expect eve.get(team).status() == 404
+
+    // The real Bo can be invited by the ASCII form of his domain.
+    _ = code_mailed_to("bo@xn--mxa8ab.gr", () => {
+      expect ann.post("{team}/engineers", addressee("bo@xn--mxa8ab.gr")).status() == 204
+    })
+
+    expect eve.get(team).status() == 404
   })
 }
 
