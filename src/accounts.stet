@@ -1,6 +1,8 @@
 // Accounts. Each is named by an email address, and gets its password only from a link that's mailed
 // there, whether its holder signed up, was invited or forgot the old one.
 import json { Json }
+import smtp
+import unicode
 import server/account
 import server/http { Anyone, NoLimit, Request, Response, SignedIn }
 import server/members
@@ -64,7 +66,22 @@ pub fn find_or_invite(edit state: State, edit tx: Tx, email: Str) -> Text {
 type SignUps {}
 SignUps is http.Limit { rate = rate.Rate { name: "sign_ups", n: 60, per: 1h } }
 
-pub type Email = Text where account.is_email(it), "has to be an email address"
+pub type Email = Text
+  where account.is_email(it), "has to be an email address",
+    has_unambiguous_domain(it), "has to have its domain in ASCII, as in xn--mxa8ab.gr"
+
+// Accounts are matched without case, and that joins a few letters that domain names keep apart,
+// such as ς and σ. Someone at one domain could then hold the account of someone at the other.
+fn has_unambiguous_domain(email: Str) -> Bool {
+  domain = email.cut('@').1 else return false
+  ascii_form(domain) == ascii_form(unicode.fold_simple(domain))
+}
+
+// The mailbox is a stand-in, since smtp converts a domain only beside one that's ASCII.
+fn ascii_form(domain: Str) -> Text? {
+  (try smtp.Address.parse_international("a@{domain}")).with_ascii_domain().as_str().lower_ascii()
+}
+
 pub data Addressee is Json { email: Email }
 
 // This and `forgot_password` reply the same whether or not the address has an account.
