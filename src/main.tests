@@ -410,6 +410,43 @@ test "an invitation doesn't let in someone at another domain that's spelled alik
   })
 }
 
+// Addresses with each ASCII character in each part, and some with odd shapes.
+fn odd_addresses() -> List<Text> {
+  var addresses: List<Text> = [
+    "bo@example。com",
+    "bo@example.com。",
+    "bo@{"b".repeat(64)}.com",
+    "=?bo?=@example.com",
+    "..@example.com",
+    "bo/../cy@example.com",
+    "bo/.@example.com",
+    "zoë@müller.de",
+  ]
+  for byte in u8(32)..127 {
+    if byte.is_letter() or byte.is_digit() { continue }
+    mark = Char(byte)
+    addresses += ["b{mark}o@example.com", "{mark}bo@example.com", "bo@{mark}example.com"]
+  }
+
+  addresses
+}
+
+test "an invitation is either mailed, or refused with the field at fault" with scenarios {
+  with_server(() => {
+    ann = sign_up("ann")
+    team = add_team(ann)
+    for email in odd_addresses() {
+      since = checkpoint()
+      reply = ann.post("{team}/engineers", addressee(email))
+      if reply.status() == 204 {
+        expect becomes_true(20s, () => since.outgoing_calls("MAIL").size == 1)
+      } else {
+        expect reply.status() == 400 and reply.text_at("field") == "email"
+      }
+    }
+  })
+}
+
 test "an engineer who leaves or is removed loses the team at once, and the owner can't leave"
     with scenarios {
   with_server(() => {
