@@ -42,6 +42,7 @@
 - A team's owner can't leave or be replaced. Teams and accounts can't be renamed or deleted.
 - An invited person is in the team at once. If they already have a password they get no mail, and
   find the team in their list. Addresses are compared without case, and shown in lower case.
+- An address is refused if mail can't be sent to it, as when it has a % or a !.
 - An address is refused if ignoring case would change its domain, as it does for a final ς. Its
   ASCII form, which begins with xn--, is accepted, and is a separate account from any other form.
 - No reply says whether an address has an account. Signing up with one that has a password sends nothing.

@@ -68,6 +68,7 @@ SignUps is http.Limit { rate = rate.Rate { name: "sign_ups", n: 60, per: 1h } }
 
 pub type Email = Text
   where account.is_email(it), "has to be an email address",
+    smtp.Address.parse_international(it) is not none, "isn't an address that mail can be sent to",
     has_unambiguous_domain(it), "has to have its domain in ASCII, as in xn--mxa8ab.gr"
 
 // Accounts are matched without case, and that joins a few letters that domain names keep apart,
