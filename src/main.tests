@@ -375,13 +375,30 @@ test "someone with an account is added once, and keeps their password" with scen
   })
 }
 
-test "a team shows each address in lower case" with scenarios {
+test "a team and a login show each address in lower case" with scenarios {
   with_server(() => {
     ann = sign_up("ann")
     team = add_team(ann)
-    path = invite(ann, team, "Bo")
+    (_, path) = add_engineer(ann, team, "Bo")
     expect ann.get(team).text_at("engineers.0") == "bo@example.com"
+    expect try_login("BO", "Bo password").text_at("email") == "bo@example.com"
     expect ann.delete(path).status() == 204
+  })
+}
+
+fn remove_as_shown(owner: TestClient, team: Str, at: Int) -> Reply {
+  shown = owner.get(team).text_at("engineers.{at}")
+  owner.delete("{team}/engineers/{shown.percent_encode()}")
+}
+
+test "an engineer whose address has a long s isn't mistaken for one with an s" with scenarios {
+  with_server(() => {
+    ann = sign_up("ann")
+    team = add_team(ann)
+    (sam, _) = add_engineer(ann, team, "sam")
+    (eve, _) = add_engineer(ann, team, "ſam")
+    expect remove_as_shown(ann, team, 1).status() == 204
+    expect eve.get(team).status() == 404 and sam.get(team).status() == 200
   })
 }
 
