@@ -1,16 +1,5 @@
 import smtp
-import unicode
-
-// Each letter that has another case, with the one that it folds to.
-fn folding_pairs() -> List<(Char, Char)> {
-  var pairs = List<(Char, Char)>()
-  for number in 0..=0x10FFFF {
-    letter = Char.of(u32(number)) else continue
-    if unicode.fold_char(letter) != letter { pairs.push((letter, unicode.fold_char(letter))) }
-  }
-
-  pairs
-}
+import ./letters { folding_pairs }
 
 // Returns the name that a relay looks up for this domain.
 fn looked_up(domain: Str) -> Text? {

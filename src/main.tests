@@ -9,6 +9,7 @@ import server/scenarios {
   start, wait,
 }
 import server/two_worlds
+import ./letters { folding_pairs }
 import ./model { Few, Sketch, Small }
 
 fn mail_settings() -> List<Text> {
@@ -399,6 +400,32 @@ test "an engineer whose address has a long s isn't mistaken for one with an s" w
     (eve, _) = add_engineer(ann, team, "ſam")
     expect remove_as_shown(ann, team, 1).status() == 204
     expect eve.get(team).status() == 404 and sam.get(team).status() == 200
+  })
+}
+
+test "whatever its letters, an engineer's address is shown in one spelling, which removes them"
+    with scenarios {
+  with_server(() => {
+    ann = sign_up("ann")
+    team = add_team(ann)
+    for pairs in folding_pairs().chunks(16) {
+      typed = pairs.map(pair => "{pair.0}").join("")
+      folded = pairs.map(pair => "{pair.1}").join("")
+      _ = invite(ann, team, typed)
+      _ = invite(ann, team, folded)
+      listed = ann.get(team)
+      count = listed.int_at("engineers.size")
+      if count == 1 {
+        expect listed.text_at("engineers.0") == "{folded}@example.com"
+      }
+
+      expect remove_as_shown(ann, team, 0).status() == 204
+      if count == 2 {
+        expect ann.delete("{team}/engineers/{folded.percent_encode()}@example.com").status() == 204
+      }
+
+      expect ann.get(team).int_at("engineers.size") == 0
+    }
   })
 }
 
