@@ -5,7 +5,7 @@ import smtp
 import unicode
 import server/account
 import server/http { Anyone, NoLimit, Request, Response, SignedIn }
-import server/members
+import server/members { Members }
 import server/password_reset
 import server/rate
 import server/rules
@@ -83,6 +83,16 @@ fn ascii_form(domain: Str) -> Text? {
   (try smtp.Address.parse_international("a@{domain}")).with_ascii_domain().as_str().lower_ascii()
 }
 
+// Returns a member's address in lower case, since the spelling that it was first given in would
+// tell whoever invites them that they had an account. Folding a letter such as ſ gives another
+// account's address, so then only the ASCII letters are lowered.
+pub fn shown_address(everyone: Members, member_id: Str) -> Text {
+  member = everyone.get(member_id) else panic("accounts are never removed")
+  folded = unicode.fold_simple(member.name)
+  is_theirs = everyone.by_name(folded) is some(found) and found.id == member_id
+  if is_theirs { folded } else { member.name.lower_ascii() }
+}
+
 pub data Addressee is Json { email: Email }
 
 // This and `forgot_password` reply the same whether or not the address has an account.
@@ -109,8 +119,8 @@ data Credentials is Json { email: Text, password: account.Password }
 data LoggedIn is Json { email: Text }
 
 fn log_in(_: Anyone<NoLimit>, request: Request, given: Credentials) -> Response {
-  members.log_in(request, members.Login(given.email, given.password), database, (_, member) => {
-    http.json_of(200, LoggedIn { email: member.name })
+  members.log_in(request, members.Login(given.email, given.password), database, (draft, member) => {
+    http.json_of(200, LoggedIn { email: shown_address(draft.tx.members, member.id) })
   })
 }
 

@@ -1,13 +1,11 @@
 // The routes for teams and the people in them.
 import error
 import json { Json }
-import unicode
 import server/http { Created, Reply, Request, Response, SignedIn }
-import server/members { Members }
 import server/rate
 import server/verbs { Verbs }
 import ./access
-import ./accounts { Addressee }
+import ./accounts { Addressee, shown_address }
 import ./state { database, Role, TeamName }
 
 pub fn add_routes(edit router: http.Router<Text>) {
@@ -50,11 +48,6 @@ fn list(caller: SignedIn<Text>, request: Request, wanted: Wanted) -> TeamPage {
 // whether it already had an account, since an id shows when it was made.
 data TeamDetails is Json { id: Text, name: Text, owner: Text, engineers: List<Text> }
 
-fn address_of(everyone: Members, id: Str) -> Text {
-  member = everyone.get(id) else panic("accounts are never removed")
-  unicode.fold_simple(member.name)  // An earlier spelling would give an account away too.
-}
-
 fn show(caller: SignedIn<Text>, team: Str) -> TeamDetails {
   state = database.state()
   found = access.as_member(state, caller, team, :use_team).team(state)
@@ -64,8 +57,8 @@ fn show(caller: SignedIn<Text>, team: Str) -> TeamDetails {
   TeamDetails {
     id: team,
     name: found.name,
-    owner: address_of(everyone, found.owner),
-    engineers: found.engineers.map(id => address_of(everyone, id)),
+    owner: shown_address(everyone, found.owner),
+    engineers: found.engineers.map(id => shown_address(everyone, id)),
   }
 }
 
