@@ -5,8 +5,8 @@ import server/access_test { Customer }
 import server/request_search
 import server/scenarios {
   Reply, TestClient, anonymous, as_user, becomes_true, checkpoint, consistently,
-  count_writes_containing, day, kill, last_as_reply, mail_relay_address, power_loss, set_peer,
-  start, wait,
+  count_writes_containing, day, kill, last_as_reply, mail_relay_address, power_loss, set_disk_fault,
+  set_peer, start, wait,
 }
 import server/two_worlds
 import ./letters { folding_pairs }
@@ -886,4 +886,14 @@ test "no reply says whether an address has an account" with scenarios {
       }
     }
   }, except: probed_by_scene)
+}
+
+test "a sign-up on a full disk doesn't say whether the address has an account" with scenarios {
+  with_server(() => {
+    _ = sign_up("ann")
+    set_disk_fault(:full)
+    for name in ["nobody", "ann"] {
+      expect anonymous().post("/signup", address_of(name)).status() == 507
+    }
+  })
 }
