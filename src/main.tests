@@ -840,19 +840,28 @@ fn make_accounts(owner: TestClient, team: Str, standing: Standing) {
 }
 
 fn send_probe(owner: TestClient, team: Str, probe: Probe, name: Str, key: Str? = none) {
+  _ = reply_to_probe(owner, team, probe, name, key)
+  wait_for_next_second()
+}
+
+fn reply_to_probe(
+  owner: TestClient,
+  team: Str,
+  probe: Probe,
+  name: Str,
+  key: Str? = none,
+) -> Reply {
   var client = if probe is :invite | :remove { owner } else { anonymous() }
   if key is some(text) { client = client.with_header("idempotency-key", text) }
   guess = json.object().put("email", "{name}@example.com").put("password", "a guess").finish()
 
-  _ = match probe {
+  match probe {
     :sign_up => client.post("/signup", address_of(name))
     :forgot => client.post("/forgot", address_of(name))
     :log_in => client.post("/login", guess)
     :invite => client.post("{team}/engineers", address_of(name))
     :remove => client.delete("{team}/engineers/{name}@example.com")
   }
-
-  wait_for_next_second()
 }
 
 // A request that saves something takes longer, which would show in later dates and ids. Timing
@@ -894,6 +903,38 @@ test "a sign-up on a full disk doesn't say whether the address has an account" w
     set_disk_fault(:full)
     for name in ["nobody", "ann"] {
       expect anonymous().post("/signup", address_of(name)).status() == 507
+    }
+  })
+}
+
+// Returns a probe's status, and how many whole seconds it took.
+fn outcome_of(owner: TestClient, team: Str, probe: Probe, name: Str) -> (Int, Int) {
+  wait(20s)  // This lets earlier work finish with the disk.
+  began = checkpoint().at
+  status = reply_to_probe(owner, team, probe, name).status()
+  (status, (checkpoint().at - began) / 1000)
+}
+
+// A request that saved something for only some addresses would be slower for those, or fail.
+test "a slow or full disk doesn't show whether an address has an account" with scenarios {
+  set_time_limit(5m)
+  with_server(() => {
+    (ann, bo) = (sign_up("ann"), sign_up("bo"))
+    (ann_team, team) = (add_team(ann), add_team(bo))
+    for standing in Standing.all { make_accounts(ann, ann_team, standing) }
+
+    // Ann has invited each address already, and Bo none, so the same goes for the new addresses.
+    (owner, probed_team, is_in_team) = each((bo, team, false), (ann, ann_team, true))
+    if is_in_team {
+      for probe in Probe.all { _ = invite(ann, ann_team, "nobody-{probe.name}") }
+    }
+
+    set_disk_fault(each(:slow(1s), :full))
+    for probe in Probe.all {
+      expected = outcome_of(owner, probed_team, probe, "nobody-{probe.name}")
+      for standing in Standing.all {
+        expect outcome_of(owner, probed_team, probe, target_of(standing, probe)) == expected
+      }
     }
   })
 }
