@@ -10,9 +10,10 @@
 - **Does a team have more than one partition?** Here it has one, with one list of drivers. Someone
   who builds several images makes a team for each.
 - **Who may create a team?** Here anyone who can read mail at their address may sign up and do so.
-- **Does a reply's timing have to hide whether an address has an account?** Here it doesn't. Signing up
-  a new address saves more, and took about 1 ms longer when measured. Hiding that would mean holding
-  each sign-up, reset and invitation for a fixed time.
+- **Does a reply's timing have to hide entirely whether an address has an account?** Here each sign-up,
+  reset and invitation waits for the disk once, whatever the address. But making an account took about
+  0.1 ms longer when measured, which many tries could show. Hiding that would mean holding each of those
+  replies for a fixed time.
 
 ## Rules that must always hold
 1. The chosen drivers fit: their sizes, each rounded up to whole blocks, never add up to more than

@@ -123,7 +123,8 @@ that the right people get through is tested.
 names and numbers, and those that answer 429.
 
 **Only tested:**
-- No reply says whether an address has an account. Whole replies are compared with and without one.
+- No reply says whether an address has an account. Whole replies are compared with and without one,
+  and so are statuses and waits when the disk is slow or full.
 - Mailed links: who gets one, how long it lasts, that it works once and that a newer one ends it.
 - A reset ends sessions but not keys. Making a key takes the owner's password, a key gets nothing but
   the plan, and a revoked one gets nothing.
@@ -132,5 +133,5 @@ names and numbers, and those that answer 429.
 Replies are also tested against a model that tries every set of up to eight drivers, and the largest
 manifests are run through the built server.
 
-**Neither:** no proof or test covers what a reply's timing gives away (see NOTES.md), or the password
+**Neither:** no proof or test covers what a reply's CPU time gives away (see NOTES.md), or the password
 page's one line of script. The proofs don't say that a request can't panic or run out of time.

@@ -5,6 +5,7 @@ import smtp
 import unicode
 import server/account
 import server/http { Anyone, NoLimit, Request, Response, SignedIn }
+import server/jobs
 import server/members { Members }
 import server/password_reset
 import server/rate
@@ -28,6 +29,7 @@ pub fn add_routes(edit router: http.Router<Text>, mail_settings: MailSettings) {
   })
 
   router.background(() => mail_links(mail_settings))
+  router.background(() => Reminders {}.run(database, :one_peer, _ => (), remind))
 }
 
 fn mail_links(mail_settings: MailSettings) {
@@ -47,17 +49,31 @@ fn mail_links(mail_settings: MailSettings) {
 // This keeps strangers from filling someone's inbox.
 const min_invitation_interval = 10m
 
+// Each job has the id of a member whose address has been signed up or invited again.
+data Reminders {}
+Reminders is jobs.Queue { name = "reminders" }
+
 // Returns the id of the account that has this address, adding one if there's none. If it has no
 // password yet, it's mailed a link to choose one.
+//
+// This saves a job for every address, even one that gets no mail. Otherwise a quick reply, or one
+// that succeeded on a full disk, would show that it has an account.
 pub fn find_or_invite(edit state: State, edit tx: Tx, email: Str) -> Text {
-  if tx.members.by_name(email) is some(member) {
-    was_just_invited =
-      state.invited_at.get(member.id) is some(at) and tx.now - at < min_invitation_interval
-    if not member.invited or was_just_invited { return member.id }
-  }
+  member = tx.members.by_name(email) else return invite(edit state, edit tx, email)
+  Reminders {}.add(edit tx, member.id, member.id)
+  member.id
+}
 
-  // Anyone may cause this, since the link goes only to the address, and opens no account that's in
-  // use.
+fn remind(edit state: State, edit tx: Tx, member_id: Text, _: ()) {
+  member = tx.members.get(member_id) else panic("accounts are never removed")
+  was_just_invited =
+    state.invited_at.get(member_id) is some(at) and tx.now - at < min_invitation_interval
+  if member.invited and not was_just_invited { _ = invite(edit state, edit tx, member.name) }
+}
+
+// Anyone may cause this, since the link goes only to the address, and opens no account that's in
+// use.
+fn invite(edit state: State, edit tx: Tx, email: Str) -> Text {
   member = password_reset.invite(edit tx, email, members.allowed_by_app(), database)
   state.invited_at.put(member.id, tx.now)
   member.id

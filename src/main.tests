@@ -864,7 +864,7 @@ fn reply_to_probe(
   }
 }
 
-// A request that saves something takes longer, which would show in later dates and ids. Timing
+// A request that saves more takes a little longer, which would show in later dates and ids. That
 // isn't hidden (NOTES.md), so this brings the two worlds' clocks together again.
 fn wait_for_next_second() { wait(Duration.from_ms(1000 - checkpoint().at % 1000)) }
 
