@@ -269,6 +269,27 @@ test "a manifest may have 1 MB of JSON, and a name 200 bytes" with scenarios {
   })
 }
 
+// Has the most drivers that are allowed, and leaves out their `conflicts`, as a client may.
+fn crowded_manifest(name_size: Int) -> Text {
+  drivers = List.filled_by(10_000, i => {
+    json.object().put("name", i.zero_pad(name_size)).put("size", 1).put("priority", 1).finish()
+  })
+
+  manifest_with(drivers.join(","))
+}
+
+test "a manifest of nearly 1 MB can be read, and saved again as it was read" with scenarios {
+  with_server(() => {
+    ann = sign_up("ann")
+    path = "{add_team(ann)}/manifest"
+    manifest = crowded_manifest(name_size: 65)
+    expect 990_000 < manifest.size <= 1_000_000
+    expect ann.put(path, manifest).status() == 200
+    read = ann.get(path)
+    expect ann.with_header("if-match", read.header("etag")).put(path, read.body).status() == 200
+  })
+}
+
 test "of two edits to the same revision, only one is saved" with scenarios {
   with_server(() => {
     ann = sign_up("ann")
