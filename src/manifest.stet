@@ -41,11 +41,15 @@ pub spec fn Manifest.has_sound_names(self) -> Bool {
     }
 }
 
-// The limits are written out again, so that a slip in a constant doesn't change the claim too.
+// The most JSON that a request may send as a manifest.
+pub const max_json_bytes = 1_000_000
+
+// The counts are written out again, so that a slip in a constant doesn't change the claim too.
 spec fn Manifest.meets_requirements(self) -> Bool {
   @has_sound_names()
     and @drivers.size <= 10_000
     and @drivers.sum(driver => driver.conflicts.size) <= 50_000
+    and json.encode(self).size <= max_json_bytes  // Whoever reads it can send it back.
 }
 
 // Fails with 400, and the field at fault, if the list is too long or its names don't add up. A

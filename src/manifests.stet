@@ -6,7 +6,7 @@ import server/http { Request, Response, SignedIn }
 import server/private_rows { Private }
 import server/verbs { Verbs }
 import ./access { Viewer }
-import ./manifest { Manifest }
+import ./manifest { Manifest, max_json_bytes }
 import ./report { Report }
 import ./state { database, Revision, State }
 
@@ -17,7 +17,7 @@ pub fn add_routes(edit router: http.Router<Text>) {
     http.Options { caller_kinds: ["team_key"] },
     group => group.read("GET /plan", plan_for_build),
   )
-  router.with(http.Options { max_body: 1_000_000, cpu: 1s }, group => {
+  router.with(http.Options { max_body: max_json_bytes, cpu: 1s }, group => {
     group.write("PUT /teams/:team/manifest", replace_manifest)
   })
 }
