@@ -29,8 +29,10 @@
 ## Other rules
 - A manifest is refused if it lists a name twice, or has a conflict that doesn't name another of its
   drivers, since a typo there would let two drivers ship together. Names are compared exactly.
-- A manifest has at most 1 MB of JSON, 10,000 drivers and 50,000 declared conflicts. A name has 1 to
-  200 bytes. Sizes go from 0 to 10^15, and priorities from -10^15 to 10^15.
+- A manifest has at most 10,000 drivers and 50,000 declared conflicts. A name has 1 to 200 bytes.
+  Sizes go from 0 to 10^15, and priorities from -10^15 to 10^15.
+- A manifest has at most 1.15 MB of JSON, both as it's sent and as it reads back, which is with no
+  spaces and with `conflicts` on every driver. One that's sent in 1 MB always fits.
 - A block size is any number from 1 to 10^15, and needn't divide the partition's size. `free` then
   includes the partial block at the end, which no driver can use.
 - If several chosen drivers keep one out, `conflicts_with` names just one of them, which needn't be

@@ -105,8 +105,8 @@ An error is `{"error": code, "message": text}`, with a `field` if one is at faul
 **Proved of every route,** trusting the library's sign-in, store and keys:
 - Only a team's owner changes who is in it, except that an engineer may leave.
 - Only a team's people change its manifest.
-- Only a valid manifest is saved: it repeats no name, each conflict names another of its drivers, and
-  it's within the limits on drivers and conflicts. The check accepts every manifest that's like that.
+- Only a valid manifest is saved: it repeats no name, each conflict names another of its drivers, it's
+  within the limits on drivers and conflicts, and its JSON is small enough to be sent back. The check accepts every manifest that's like that.
 - A team's keys are made, listed or revoked only after that request has found that its caller owns the team.
 
 The first three are checked on each change too. A server that refused everyone would keep all four, so
@@ -119,7 +119,7 @@ that the right people get through is tested.
   either plan route tells an outsider, even in a refusal. This trusts those handlers to pass on the
   real caller. For other routes it's only tested.
 
-**Checked at run time,** and tested: the limits on teams, engineers and keys, on a manifest's bytes,
+**Checked at run time,** and tested: the limits on teams, engineers and keys, on a request's bytes, on
 names and numbers, and those that answer 429.
 
 **Only tested:**

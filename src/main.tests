@@ -256,12 +256,12 @@ test "a bad manifest is refused with the field at fault, and changes nothing" wi
   })
 }
 
-test "a manifest may have 1 MB of JSON, and a name 200 bytes" with scenarios {
+test "a manifest may have 1.15 MB of JSON, and a name 200 bytes" with scenarios {
   with_server(() => {
     ann = sign_up("ann")
     path = "{add_team(ann)}/manifest"
-    expect ann.put(path, one_driver("wifi").pad_end(1_000_000)).status() == 200
-    expect ann.put(path, one_driver("wifi").pad_end(1_000_001)).status() == 413
+    expect ann.put(path, one_driver("wifi").pad_end(1_150_000)).status() == 200
+    expect ann.put(path, one_driver("wifi").pad_end(1_150_001)).status() == 413
 
     longest = "é".repeat(100)
     expect ann.put(path, one_driver(longest)).status() == 200
@@ -287,6 +287,17 @@ test "a manifest of nearly 1 MB can be read, and saved again as it was read" wit
     expect ann.put(path, manifest).status() == 200
     read = ann.get(path)
     expect ann.with_header("if-match", read.header("etag")).put(path, read.body).status() == 200
+  })
+}
+
+test "a manifest is refused if it would read back too large to send" with scenarios {
+  with_server(() => {
+    ann = sign_up("ann")
+    path = "{add_team(ann)}/manifest"
+    manifest = crowded_manifest(name_size: 66)
+    expect manifest.size < 1_150_000
+    expect ann.put(path, manifest).status() == 413
+    expect ann.get(path).status() == 404
   })
 }
 

@@ -41,8 +41,9 @@ pub spec fn Manifest.has_sound_names(self) -> Bool {
     }
 }
 
-// The most JSON that a request may send as a manifest.
-pub const max_json_bytes = 1_000_000
+// The most JSON that a manifest may have, as it's sent and as it reads back. That's 1 MB, and room
+// for the empty `conflicts` that a reply adds to each driver.
+pub const max_json_bytes = 1_150_000
 
 // The counts are written out again, so that a slip in a constant doesn't change the claim too.
 spec fn Manifest.meets_requirements(self) -> Bool {
@@ -54,7 +55,7 @@ spec fn Manifest.meets_requirements(self) -> Bool {
 
 // Fails with 400, and the field at fault, if the list is too long or its names don't add up. A
 // conflict with an unlisted driver is refused because it may be a typo, which would let the two
-// ship together.
+// ship together. Fails with 413 if it would read back too large to be sent again.
 pub fn Manifest.validate(self) {
   claim succeeds == @meets_requirements()
 
@@ -93,6 +94,10 @@ pub fn Manifest.validate(self) {
       problem = error.bad_request("has to name another driver in the list")
       fail error.with_field(problem, "drivers[{at}].conflicts[{bad}]")
     }
+  }
+
+  if json.encode(self).size > max_json_bytes {
+    fail error.new(413, "The manifest would read back as more than 1.15 MB.", code: "too_large")
   }
 }
 

@@ -14,7 +14,7 @@ import urllib.request
 from concurrent.futures import ThreadPoolExecutor
 
 URL = os.environ["URL"].rstrip("/")
-MAX_DRIVERS, MAX_CONFLICTS, MAX_BODY = 10_000, 50_000, 1_000_000
+MAX_DRIVERS, MAX_CONFLICTS, MAX_BODY = 10_000, 50_000, 1_150_000
 LOGIN = {"email": "ann@example.com", "password": "a long password"}
 
 
@@ -148,7 +148,7 @@ def main():
             assert refusal["field"] == "drivers"
 
         # The longest names, the densest conflicts, and the most drivers and conflicts together.
-        for shape in [(2_150, 200, 1), (250, 16, 200), (MAX_DRIVERS, 4, 5)]:
+        for shape in [(2_480, 200, 1), (250, 19, 200), (MAX_DRIVERS, 7, 5)]:
             manifest = random_manifest(*shape)
             assert 0.9 * MAX_BODY < len(encode(manifest)) <= MAX_BODY, len(encode(manifest))
             call(200, "PUT", f"{team}/manifest", manifest, token)
