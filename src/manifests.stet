@@ -47,8 +47,8 @@ fn replace_manifest(
   team: Str,
   manifest: Manifest,
 ) -> Response {
-  manifest.validate()
   database.write(request, caller, (state, tx) => {
+    manifest.validate()  // The proof of `State.rules` needs this inside the change.
     current = access.as_writer(state, tx, team, :use_team).revision(state)
     if request.check_preconditions(current.map(revision => version_of(revision.id))) is not :full {
       fail error.new(412, "The manifest has changed since you read it.", code: "stale")
