@@ -15,11 +15,15 @@ from concurrent.futures import ThreadPoolExecutor
 
 URL = os.environ["URL"].rstrip("/")
 MAX_DRIVERS, MAX_CONFLICTS, MAX_BODY = 10_000, 50_000, 1_150_000
-LOGIN = {"email": "ann@example.com", "password": "a long password"}
+MAX_TEAMS = 50
+PASSWORD = "a long password"
+
+# The longest names, the densest conflicts, and the most drivers and conflicts together.
+LARGEST_SHAPES = [(2_480, 200, 1), (250, 19, 200), (MAX_DRIVERS, 7, 5)]
 
 
-def start():
-    settings = {"SMTP": "log", "MAIL_FROM": "planner@example.com", "PUBLIC_URL": URL}
+def start(**settings):
+    settings |= {"SMTP": "log", "MAIL_FROM": "planner@example.com", "PUBLIC_URL": URL}
     with open("log", "a") as log:
         server = subprocess.Popen(
             [os.environ["PROGRAM"]], env=os.environ | settings, stdout=subprocess.PIPE, stderr=log
@@ -46,13 +50,26 @@ def call(expected_status, method, path, body=None, token=None):
     return json.loads(reply) if reply else None
 
 
-def mailed_code():
+def mailed_code(email):
     for _ in range(300):
         with open("log") as log:
-            if link := re.search(r'/choose-password#(\w+)"', log.read()):
+            if link := re.search(rf'to "{email}".*?/choose-password#(\w+)"', log.read(), re.DOTALL):
                 return link[1]
         time.sleep(0.1)
     raise AssertionError("no link was mailed")
+
+
+def sign_up(name):
+    """Returns the new account's token."""
+    email = f"{name}@example.com"
+    call(202, "POST", "/signup", {"email": email})
+    call(204, "POST", "/password", {"code": mailed_code(email), "password": PASSWORD})
+    return call(200, "POST", "/login", {"email": email, "password": PASSWORD})["token"]
+
+
+def add_team(token):
+    """Returns the new team's path."""
+    return "/teams/" + call(201, "POST", "/teams", {"name": "Routers"}, token)["id"]
 
 
 def random_manifest(count, name_size, conflicts_each):
@@ -133,22 +150,19 @@ def check_reasons(manifest, plan):
     assert plan["free"] == room
 
 
-def main():
+def test_largest_plans():
     server = start()
     try:
-        call(202, "POST", "/signup", {"email": LOGIN["email"]})
-        call(204, "POST", "/password", {"code": mailed_code(), "password": LOGIN["password"]})
-        token = call(200, "POST", "/login", LOGIN)["token"]
-        team = "/teams/" + call(201, "POST", "/teams", {"name": "Routers"}, token)["id"]
-        new_key = {"label": "CI", "password": LOGIN["password"]}
+        token = sign_up("ann")
+        team = add_team(token)
+        new_key = {"label": "CI", "password": PASSWORD}
         key = call(201, "POST", f"{team}/keys", new_key, token)["key"]
 
         for shape in [(MAX_DRIVERS + 1, 4, 0), (MAX_CONFLICTS // 10 + 1, 4, 10)]:
             refusal = call(400, "PUT", f"{team}/manifest", random_manifest(*shape), token)
             assert refusal["field"] == "drivers"
 
-        # The longest names, the densest conflicts, and the most drivers and conflicts together.
-        for shape in [(2_480, 200, 1), (250, 19, 200), (MAX_DRIVERS, 7, 5)]:
+        for shape in LARGEST_SHAPES:
             manifest = random_manifest(*shape)
             assert 0.9 * MAX_BODY < len(encode(manifest)) <= MAX_BODY, len(encode(manifest))
             call(200, "PUT", f"{team}/manifest", manifest, token)
@@ -171,4 +185,19 @@ def main():
         server.kill()
 
 
-main()
+def test_room_for_others():
+    """An account that saves all that it may leaves room for the next, even on a small server."""
+    server = start(DATA="small", STET_MEMORY="128M")
+    try:
+        token, manifest = sign_up("eve"), random_manifest(*LARGEST_SHAPES[-1])
+        for _ in range(MAX_TEAMS):
+            call(200, "PUT", f"{add_team(token)}/manifest", manifest, token)
+
+        token = sign_up("bo")
+        call(200, "PUT", f"{add_team(token)}/manifest", manifest, token)
+    finally:
+        server.kill()
+
+
+test_largest_plans()
+test_room_for_others()
