@@ -186,12 +186,26 @@ def test_largest_plans():
 
 
 def test_room_for_others():
-    """An account that saves all that it may leaves room for the next, even on a small server."""
-    server = start(DATA="small", STET_MEMORY="128M")
+    """Accounts that save more JSON than the server has memory still leave room for the next."""
+    small = {"DATA": "small", "STET_MEMORY": "128M"}
+    server = start(**small)
     try:
-        token, manifest = sign_up("eve"), random_manifest(*LARGEST_SHAPES[-1])
-        for _ in range(MAX_TEAMS):
-            call(200, "PUT", f"{add_team(token)}/manifest", manifest, token)
+        saved, saved_bytes = [], 0
+        for at, shape in enumerate(LARGEST_SHAPES):
+            token, manifest = sign_up(f"eve{at}"), random_manifest(*shape)
+            teams = [add_team(token) for _ in range(MAX_TEAMS)]
+            for team in teams:
+                call(200, "PUT", f"{team}/manifest", manifest, token)
+            saved.append((token, teams[0], manifest))
+            saved_bytes += MAX_TEAMS * len(encode(manifest))
+        assert saved_bytes > 128 << 20
+
+        # It starts again in that much memory too.
+        server.kill()
+        server.wait()
+        server = start(**small)
+        for token, team, manifest in saved:
+            check_plan(manifest, call(200, "GET", f"{team}/plan", token=token))
 
         token = sign_up("bo")
         call(200, "PUT", f"{add_team(token)}/manifest", manifest, token)
