@@ -10,6 +10,10 @@
 - **Does a team have more than one partition?** Here it has one, with one list of drivers. Someone
   who builds several images makes a team for each.
 - **Who may create a team?** Here anyone who can read mail at their address may sign up and do so.
+  Nothing limits the total, and an account can save about 50 MB, so a stranger with many mailboxes
+  could fill the disk. The limit on sign-ups barely slows that, since each account may invite 200 more
+  an hour, and so can those. On the open internet, the alternative is to let in only listed domains,
+  or owners whom an operator has approved.
 - **Does a reply's timing have to hide entirely whether an address has an account?** Here each sign-up,
   reset and invitation waits for the disk once, whatever the address. But making an account took about
   0.1 ms longer when measured, which many tries could show. Hiding that would mean holding each of those

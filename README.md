@@ -27,6 +27,10 @@ name. Each is chosen if it can join those chosen ahead of it. Otherwise it gets 
 | `HOST`, `PORT`, `DATA` | Where it listens and keeps its data: 127.0.0.1, 8080 and data/ by default |
 | `HOSTS`, `STET_BEHIND_PROXY` | In production, its host names, and `https` for the proxy that ends TLS |
 
+Manifests are kept on disk, so memory doesn't grow with them. The store also sets aside up to 350 MB
+of the disk. A build that kept them in memory can't open the data again, so back it up before you
+upgrade from one.
+
 ## A first plan
 
 Sign up, and open the mailed link to choose a password. Or send its CODE, the part after the #:
@@ -131,7 +135,7 @@ names and numbers, and those that answer 429.
 - Which field a refusal of a manifest names, If-Match, and what survives a crash.
 
 Replies are also tested against a model that tries every set of up to eight drivers, and the largest
-manifests are run through the built server.
+manifests are run through the built server, until they add up to more than its memory.
 
 **Neither:** no proof or test covers what a reply's CPU time gives away (see NOTES.md), or the password
 page's one line of script. The proofs don't say that a request can't panic or run out of time.

@@ -59,13 +59,13 @@ pub fn as_pipeline(everyone: Members, caller: SignedIn<Text>) -> Viewer {
 
 pub fn Viewer.team(self, state: State) -> Team { error.found(state.team(@reader)) }
 
+pub spec fn Viewer.saved_revision(self, state: State) -> Revision? {
+  if state.manifests.row(@reader.owner) is some(row) { row.read(@reader) } else { none }
+}
+
 // Returns none if the team hasn't saved a manifest yet.
 pub fn Viewer.revision(self, state: State) -> Revision? {
-  claim if state.manifests.row(@reader.owner) is some(row) {
-    result == row.read(@reader)
-  } else {
-    result is none
-  }
+  claim result == @saved_revision(state)
 
   stored = try state.manifests.get(@reader.owner)
   stored.read(@reader) else panic("a manifest belongs to the team that it's saved for")

@@ -13,6 +13,7 @@ import server/mail
 import server/members
 import server/private_rows
 import server/saved_state
+import server/saved_state_disk
 import ./access
 import ./accounts { MailSettings }
 import ./keys
@@ -101,7 +102,7 @@ fn main() {
   http_config.validate(host)
   _ = open_relay()
   options = saved_state.Options { members: members.Options { names: :confirmed_emails } }
-  with saved_state.Store = database.open(options) {
+  with saved_state.Store = saved_state_disk.open(database, options) {
     cores.each(config.core_count(port), _ => {
       with mail.Transport = open_relay() {
         http.serve(

@@ -961,6 +961,7 @@ test "a slow or full disk doesn't show whether an address has an account" with s
       for probe in Probe.all { _ = invite(ann, ann_team, "nobody-{probe.name}") }
     }
 
+    wait(20s)  // A mail's result that's waiting to be saved would delay some of the refusals.
     set_disk_fault(each(:slow(1s), :full))
     for probe in Probe.all {
       expected = outcome_of(owner, probed_team, probe, "nobody-{probe.name}")

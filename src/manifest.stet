@@ -25,7 +25,7 @@ pub data Manifest is Json {
   drivers: List<Driver>,
 }
 
-// These bound the memory that a saved manifest takes, which the size of its JSON alone wouldn't.
+// These bound the memory that a manifest takes in use, which the size of its JSON alone wouldn't.
 const max_drivers = 10_000
 const max_conflicts = 50_000
 

@@ -82,7 +82,7 @@ fn plan_for_build(caller: SignedIn<Text>, request: Request) -> Report {
 }
 
 pub fn current_plan(state: State, viewer: Viewer) -> Report {
-  claim if viewer.revision(state) is some(saved) {
+  claim if viewer.saved_revision(state) is some(saved) {
     succeeds and result == report.report_on(saved.manifest, saved.id)
   } else {
     fails

@@ -43,10 +43,11 @@ TeamIndexes is store.Indexes<Text, Team> {
 // Each saved manifest gets a new `id`, so that an edit or a plan can say which one it came from.
 pub data Revision { id: Text, manifest: Manifest }
 
-// Teams and manifests are keyed by the team's id, and `invited_at` by a member's.
+// Teams and manifests are keyed by the team's id, and `invited_at` by a member's. Manifests are on
+// disk, since a few accounts' worth would fill memory.
 pub type State {
   teams: store.Table<Text, Team, store.InMemory, TeamIndexes> = store.Table(),
-  pub manifests: store.Table<Text, Private<Revision>> = store.Table(),
+  pub manifests: store.Table<Text, Private<Revision>, store.OnDisk> = store.Table(),
   pub invited_at: store.Table<Text, Moment> = store.Table(),
 }
 
