@@ -103,8 +103,9 @@ An error is `{"error": code, "message": text}`, with a `field` if one is at faul
   explanation. `used` is the sum of the chosen lines, and `free` is the rest of the partition.
 - For a valid manifest, `chosen` never has two names of which one declares a conflict with the other.
 - Its JSON reads back as the same reply.
-- Both plan routes' handlers return this reply for a team's saved manifest and revision. That it's the
-  team that was asked for, that what's saved is what was sent, and the JSON's field names are only tested.
+- Both plan routes' handlers return this reply for the saved manifest and revision of the right team,
+  which is the one in the path, or the key's. That what's saved is what was sent, and the JSON's field
+  names, are only tested.
 
 **Proved of every route,** trusting the library's sign-in, store and keys:
 - Only a team's owner changes who is in it, except that an engineer may leave.

@@ -59,6 +59,8 @@ pub fn as_pipeline(everyone: Members, caller: SignedIn<Text>) -> Viewer {
 
 pub fn Viewer.team(self, state: State) -> Team { error.found(state.team(@reader)) }
 
+pub spec fn Viewer.is_for(self, team_id: Str) -> Bool { @reader.owner == team_id }
+
 pub spec fn Viewer.saved_revision(self, state: State) -> Revision? {
   if state.manifests.row(@reader.owner) is some(row) { row.read(@reader) } else { none }
 }

@@ -2,6 +2,7 @@
 // sees half of an edit.
 import error
 import json { Json }
+import server/api_keys
 import server/http { Request, Response, SignedIn }
 import server/private_rows { Private }
 import server/verbs { Verbs }
@@ -62,7 +63,7 @@ fn replace_manifest(
 
 fn show_plan(caller: SignedIn<Text>, request: Request, team: Str) -> Report {
   claim if succeeds {
-    any current_plan returned made { made == result }
+    any current_plan(_, viewer) returned made { viewer.is_for(team) and made == result }
   }
 
   database.read(request, state => plan_reply(state, caller, team))
@@ -74,11 +75,15 @@ pub fn plan_reply(state: State, caller: SignedIn<Text>, team: Str) -> Report {
 
 fn plan_for_build(caller: SignedIn<Text>, request: Request) -> Report {
   claim if succeeds {
-    any current_plan returned made { made == result }
+    any current_plan(_, viewer) returned made {
+      made == result and any access.as_pipeline(everyone, _) returned _ {
+        api_keys.team_of(everyone, caller) is some(team) and viewer.is_for(team)
+      }
+    }
   }
 
-  viewer = access.as_pipeline(database.members(), caller)
-  database.read(request, state => current_plan(state, viewer))
+  pipeline = access.as_pipeline(database.members(), caller)
+  database.read(request, state => current_plan(state, pipeline))
 }
 
 pub fn current_plan(state: State, viewer: Viewer) -> Report {
