@@ -3,9 +3,10 @@
 ## Open questions
 - **Which of two drivers with the same priority goes first?** SPEC.md allows ties, and doesn't break
   them. Here the smaller rounded size goes first, and then the name. The planner doesn't search
-  among tied drivers for the choice that would suit lower ones best: if two tied drivers conflict,
-  the first wins, even if the other would have let more drivers in. With conflicts that search is
-  NP-hard. A team that cares should give them different priorities.
+  among tied drivers for the best choice: if two conflict, the first wins, even if the other would
+  have let more drivers in. So one small driver can keep out two of its own priority, which may not be
+  what SPEC.md means by "the highest-priority set". With conflicts that search is NP-hard. A team that
+  cares should give them different priorities.
 - **Is a larger number a higher priority?** Here it is.
 - **Does a team have more than one partition?** Here it has one, with one list of drivers. Someone
   who builds several images makes a team for each.
@@ -57,7 +58,8 @@
 - A first link lasts a week, and a reset link an hour. A newer link ends the older one. Asking again
   in the same way within ten minutes sends nothing.
 - A reset ends the person's sessions, but not their teams' keys, so builds keep running. After a
-  stolen password, the owner should check the list of keys.
+  stolen password, the owner should check the lists of keys and of engineers.
+- Removing an engineer doesn't revoke any key, so the owner should replace those that they had seen.
 - One client address may sign up 60 times an hour, and ask for a reset as often. One person may invite
   200 times an hour. One person, or one team's keys, may have 128 requests open at once. Past those, a
   request gets 429.

@@ -130,6 +130,8 @@ names and numbers, and those that answer 429.
 **Only tested:**
 - No reply says whether an address has an account. Whole replies are compared with and without one,
   and so are statuses and waits when the disk is slow or full.
+- Addresses: one that's accepted can be mailed, the spellings of one account are all at one domain, and
+  the spelling that a team shows is that engineer's own.
 - Mailed links: who gets one, how long it lasts, that it works once and that a newer one ends it.
 - A reset ends sessions but not keys. Making a key takes the owner's password, a key gets nothing but
   the plan, and a revoked one gets nothing.

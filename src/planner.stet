@@ -22,8 +22,8 @@ pub fn rounded_size(driver: Driver, block_size: BlockSize) -> Int {
 
 // Whether `a` ranks ahead of `b`, or level with it, which only a driver of the same name does.
 //
-// Among equal priorities the smaller goes first, which fits the most of them. The name settles the
-// rest, so that the order of the team's list never matters.
+// Among equal priorities the smaller goes first, which fits the most of them unless some conflict.
+// The name settles the rest, so that the order of the team's list never matters.
 spec fn ranks_ahead(a: Driver, b: Driver, block_size: BlockSize) -> Bool {
   if a.priority != b.priority { return a.priority > b.priority }
   (a_size, b_size) = (rounded_size(a, block_size), rounded_size(b, block_size))
