@@ -57,6 +57,8 @@
 - No reply says whether an address has an account. Signing up with one that has a password sends nothing.
 - A first link lasts a week, and a reset link an hour. A newer link ends the older one. Asking again
   in the same way within ten minutes sends nothing.
+- Once a first link has expired, asking for a reset sends nothing. Signing up, or being invited again,
+  sends a new link, and the person is still in their teams.
 - A reset ends the person's sessions, but not their teams' keys, so builds keep running. After a
   stolen password, the owner should check the lists of keys and of engineers.
 - Removing an engineer doesn't revoke any key, so the owner should replace those that they had seen.

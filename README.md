@@ -111,7 +111,8 @@ An error is `{"error": code, "message": text}`, with a `field` if one is at faul
 - Only a team's owner changes who is in it, except that an engineer may leave.
 - Only a team's people change its manifest.
 - Only a valid manifest is saved: it repeats no name, each conflict names another of its drivers, it's
-  within the limits on drivers and conflicts, and its JSON is small enough to be sent back. The check accepts every manifest that's like that.
+  within the limits on drivers and conflicts, and its JSON is small enough to be sent back. The check
+  accepts every manifest that's like that.
 - A team's keys are made, listed or revoked only after that request has found that its caller owns the team.
 
 The first three are checked on each change too. A server that refused everyone would keep all four, so

@@ -104,6 +104,10 @@ test "someone whose first link has expired can sign up again" with scenarios {
     code = ask_for_code("/signup", "ann")
     wait(8 * day)
     expect set_password(code, "ann password").status() == 403
+
+    since = checkpoint()
+    expect anonymous().post("/forgot", address_of("ann")).status() == 202
+    expect consistently(20s, () => since.outgoing_calls("MAIL").is_empty())
     _ = sign_up("ann")
   })
 }
