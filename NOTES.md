@@ -61,6 +61,9 @@
   sends a new link, and the person is still in their teams.
 - A reset ends the person's sessions, but not their teams' keys, so builds keep running. After a
   stolen password, the owner should check the lists of keys and of engineers.
+- A read that began before a logout or a reset may still finish, up to about three seconds later.
+- Once someone has left or been removed from any team, a repeat of any earlier write of theirs, with
+  its idempotency key, gets 409 `already_done` and isn't done again.
 - Removing an engineer doesn't revoke any key, so the owner should replace those that they had seen.
 - One client address may sign up 60 times an hour, and ask for a reset as often. One person may invite
   200 times an hour. One person, or one team's keys, may have 128 requests open at once. Past those, a
