@@ -1,47 +1,51 @@
 # Notes
 
 ## Open questions
-- **Which of two drivers with the same priority goes first?** SPEC.md allows ties, and doesn't break
-  them. Here the smaller rounded size goes first, and then the name. The planner doesn't search
-  among tied drivers for the best choice: if two conflict, the first wins, even if the other would
-  have let more drivers in. So one small driver can keep out two of its own priority, which may not be
-  what SPEC.md means by "the highest-priority set". With conflicts that search is NP-hard. A team that
-  cares should give them different priorities.
-- **Is a larger number a higher priority?** Here it is.
-- **Does a team have more than one partition?** Here it has one, with one list of drivers. Someone
-  who builds several images makes a team for each.
-- **Who may create a team?** Here anyone who can read mail at their address may sign up and do so.
-  Nothing limits the total, and an account can save about 50 MB, so a stranger with many mailboxes
-  could fill the disk. The limit on sign-ups barely slows that, since each account may invite 200 more
-  an hour, and so can those. On the open internet, the alternative is to let in only listed domains,
-  or owners whom an operator has approved.
-- **Does a reply's timing have to hide entirely whether an address has an account?** Here each sign-up,
-  reset and invitation waits for the disk once, whatever the address. But making an account took about
-  0.1 ms longer when measured, which many tries could show. Hiding that would mean holding each of those
-  replies for a fixed time.
+None.
 
 ## Rules that must always hold
-1. The chosen drivers fit: their sizes, each rounded up to whole blocks, never add up to more than
-   the partition.
-2. No two chosen drivers conflict, whichever of them declared it.
-3. A driver is never left out for the sake of lower-priority ones, or when it could have been added.
+1. The chosen drivers fit, those that were brought in included: their sizes, each rounded up to whole
+   blocks, never add up to more than the partition.
+2. No two chosen drivers conflict, whichever of them declared it, and however they were chosen.
+3. A driver that's left out, unless it's `only_if_needed`, couldn't be added with its group even if every
+   lower-priority driver were taken out. One that was brought in counts at the priority of the driver
+   that brought it. This is how SPEC.md's last rule now reads.
 4. Every driver is either chosen or left out with a reason, and the reason is true.
 5. Only a team's own people and keys see its drivers, and only its people change them.
 6. Only a team's owner lets people in or makes keys. Someone who was removed, or a key that was
    revoked, gets nothing more.
 7. Only someone who can read a person's mail can set their password, and each link works once.
+8. Every chosen driver ships with everything that it needs, and one that's `only_if_needed` ships only
+   for the sake of a chosen driver that isn't.
 
 ## Other rules
+- A larger number is a higher priority.
+- Of two drivers with the same priority, the smaller rounded size goes first, and then the name. The
+  planner doesn't search among tied drivers: if two conflict, the first wins, even if the other would
+  have let more drivers in. A team that cares should give them different priorities.
+- A team has one partition, with one list of drivers. Someone who builds several images makes a team
+  for each.
+- Anyone who can read mail at their address may sign up and make teams. Nothing limits the total that's
+  stored, and an account can save about 50 MB.
 - A manifest is refused if it lists a name twice, or has a conflict that doesn't name another of its
   drivers, since a typo there would let two drivers ship together. Names are compared exactly.
-- A manifest has at most 10,000 drivers and 50,000 declared conflicts. A name has 1 to 200 bytes.
-  Sizes go from 0 to 10^15, and priorities from -10^15 to 10^15.
+- A need that doesn't name another listed driver is refused, with the field `drivers[I].needs[K]`.
+  Circles and repeated entries are allowed.
+- A group that has more than 100 drivers, or two that conflict, is refused, even if it's that of an
+  `only_if_needed` driver. The field is `drivers[I].needs`, for the first driver in the list whose group
+  has either fault. The message names two that conflict, unless the group is also too large.
+- A manifest has at most 10,000 drivers, 50,000 declared conflicts and 50,000 declared needs, counting
+  repeats. A name has 1 to 200 bytes. Sizes go from 0 to 10^15, and priorities from -10^15 to 10^15.
 - A manifest has at most 1.15 MB of JSON, both as it's sent and as it reads back, which is with no
   spaces and with `conflicts` on every driver. One that's sent in 1 MB always fits.
+- `needs` and `only_if_needed` read back only on the drivers that they were sent with. Neither may be null.
+- 6,000 drivers in groups of up to 40 are saved or planned in under a second, and no manifest within
+  the limits takes five.
 - A block size is any number from 1 to 10^15, and needn't divide the partition's size. `free` then
   includes the partial block at the end, which no driver can use.
 - If several chosen drivers keep one out, `conflicts_with` names just one of them, which needn't be
-  the highest.
+  the highest. If several of the drivers that it needs have a conflict, `through` names the one that
+  ranks first.
 - A team with no manifest has no plan: it gets 404 `no_manifest`, so a build fails rather than ship
   with no drivers. Only the latest manifest is kept.
 - Someone else's team gets 404, as if it didn't exist.
@@ -55,6 +59,8 @@
 - An address is refused if ignoring case would change its domain, as it does for a final ς. Its
   ASCII form, which begins with xn--, is accepted, and is a separate account from any other form.
 - No reply says whether an address has an account. Signing up with one that has a password sends nothing.
+- A reply's timing needn't hide that entirely. Each sign-up, reset and invitation waits for the disk once,
+  whatever the address, but making an account takes about 0.1 ms longer, which many tries could show.
 - A first link lasts a week, and a reset link an hour. A newer link ends the older one. Asking again
   in the same way within ten minutes sends nothing.
 - Once a first link has expired, asking for a reset sends nothing. Signing up, or being invited again,

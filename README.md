@@ -27,6 +27,9 @@ name. Each is chosen if it can join those chosen ahead of it. Otherwise it gets 
 | `HOST`, `PORT`, `DATA` | Where it listens and keeps its data: 127.0.0.1, 8080 and data/ by default |
 | `HOSTS`, `STET_BEHIND_PROXY` | In production, its host names, and `https` for the proxy that ends TLS |
 
+**Anyone who can reach the server can use up its disk.** Sign-up is open, each account can save about
+50 MB and invite more accounts, and nothing limits the total. Let only a network that you trust reach it.
+
 Manifests are kept on disk, so memory doesn't grow with them. The store also sets aside up to 350 MB
 of the disk. A build that kept them in memory can't open the data again, so back it up before you
 upgrade from one.

@@ -68,7 +68,7 @@ test "a tie goes to the smaller rounded size, and then to the name" {
   expect outcome(8, 8, [new_driver("b", 1, 1), new_driver("a", 7, 1)]) == "a, b found 0 free"
 }
 
-// NOTES.md asks the owner about this.
+// NOTES.md has this rule.
 test "the first of tied drivers is chosen even if it keeps out two of its own priority" {
   drivers = [new_driver("a", 1, 5, ["b", "c"]), new_driver("b", 2, 5), new_driver("c", 2, 5)]
   expect outcome(9, 1, drivers) == "a, b conflicts with a, c conflicts with a"
