@@ -10,6 +10,7 @@ import server/scenarios {
 }
 import server/two_worlds
 import ./letters { folding_pairs }
+import ./manifest { Manifest }
 import ./model { Few, Sketch, Small }
 
 fn mail_settings() -> List<Text> {
@@ -225,6 +226,21 @@ test "a manifest reads back as it was saved" with scenarios {
   })
 }
 
+test "needs and marks read back only where they were sent" with scenarios {
+  with_server(() => {
+    ann = sign_up("ann")
+    path = "{add_team(ann)}/manifest"
+    manifest = manifest_with(
+      `{"name":"a","size":1,"priority":1,"conflicts":[],"needs":["b","c","b"]},`
+        + `{"name":"b","size":1,"priority":1,"conflicts":[],"needs":["a"],"only_if_needed":true},`
+        + `{"name":"c","size":1,"priority":1,"conflicts":[]},`
+        + `{"name":"d","size":1,"priority":1,"conflicts":[],"needs":[],"only_if_needed":false}`
+    )
+    expect ann.put(path, manifest).status() == 200
+    expect ann.get(path).body == manifest
+  })
+}
+
 test "a bad manifest is refused with the field at fault, and changes nothing" with scenarios {
   with_server(() => {
     ann = sign_up("ann")
@@ -250,6 +266,18 @@ test "a bad manifest is refused with the field at fault, and changes nothing" wi
       (
         manifest_with(good + `,{"name":"b","size":1,"priority":1,"conflicts":["a","A"]}`),
         "drivers[1].conflicts[1]",
+      ),
+      (manifest_with(`{"name":"a","size":1,"priority":1,"needs":["a"]}`), "drivers[0].needs[0]"),
+      (manifest_with(`{"name":"a","size":1,"priority":1,"needs":["b"]}`), "drivers[0].needs[0]"),
+      (manifest_with(`{"name":"a","size":1,"priority":1,"needs":[""]}`), "drivers[0].needs[0]"),
+      (manifest_with(`{"name":"a","size":1,"priority":1,"needs":null}`), "drivers[0].needs"),
+      (
+        manifest_with(good + `,{"name":"b","size":1,"priority":1,"needs":["a","a","A"]}`),
+        "drivers[1].needs[2]",
+      ),
+      (
+        manifest_with(`{"name":"a","size":1,"priority":1,"only_if_needed":"yes"}`),
+        "drivers[0].only_if_needed",
       ),
     ] {
       refusal = ann.put(path, manifest)
@@ -291,6 +319,31 @@ test "a manifest of nearly 1 MB can be read, and saved again as it was read" wit
     expect ann.put(path, manifest).status() == 200
     read = ann.get(path)
     expect ann.with_header("if-match", read.header("etag")).put(path, read.body).status() == 200
+  })
+}
+
+test "a manifest that reads back at exactly 1.15 MB can be sent back" with scenarios {
+  with_server(() => {
+    ann = sign_up("ann")
+    path = "{add_team(ann)}/manifest"
+    var crowded = json.decode<Manifest>(crowded_manifest(name_size: 65))
+    for at in 0..1_150_000 - json.encode(crowded).size { crowded.drivers[at].size = 10 }
+    manifest = json.encode(crowded)
+    expect manifest.size == 1_150_000 and not manifest.contains("need")
+    expect ann.put(path, manifest).status() == 200
+    expect ann.get(path).body == manifest
+  })
+}
+
+test "a manifest may declare 50,000 needs, counting repeats" with scenarios {
+  with_server(() => {
+    ann = sign_up("ann")
+    path = "{add_team(ann)}/manifest"
+    drivers = `{"name":"a","size":1,"priority":1,"needs":["b"]},{"name":"b","size":1,"priority":1,"needs":[NEEDS"a"]}`
+    most = manifest_with(drivers.replace("NEEDS", `"a",`.repeat(49_998)))
+    expect ann.put(path, most).status() == 200
+    refusal = ann.put(path, most.replace(`["b"]`, `["b","b"]`))
+    expect refusal.status() == 400 and refusal.text_at("field") == "drivers"
   })
 }
 
@@ -800,13 +853,20 @@ test "one team's keys may have 128 requests open at once" with scenarios {
   })
 }
 
+fn with_rival_and_library(name: Str) -> Text {
+  drivers = `{"name":"NAME","size":1,"priority":2,"needs":["core"]},`
+    + `{"name":"old","size":1,"priority":1,"conflicts":["NAME"]},`
+    + `{"name":"core","size":1,"priority":0,"only_if_needed":true}`
+  manifest_with(drivers.replace("NAME", name))
+}
+
 // The generated tests below find each route by themselves, starting from this.
 fn set_up_customer(name: Str) -> Customer {
   _ = sign_up(name)
   expect submit_form(ask_for_code("/forgot", name), "{name} password").status() == 200
   (owner, spare) = (log_in(name), log_in(name))
   team = add_team(owner)
-  expect owner.put("{team}/manifest", with_rival(name)).status() == 200
+  expect owner.put("{team}/manifest", with_rival_and_library(name)).status() == 200
   (engineer, _) = add_engineer(owner, team, "{name}-engineer")
   (leaver, leaver_path) = add_engineer(owner, team, "{name}-leaver")
   (pipeline, _) = add_pipeline(owner, team)

@@ -12,11 +12,21 @@ pub type Priority = Int where -max_priority <= it <= max_priority
 pub type DriverName = Text where 1 <= it.size <= 200
 
 // A larger `priority` is a higher one. A conflict counts whichever of the two drivers declares it.
-pub data Driver is Json {
+pub data Driver {
   name: DriverName,
   size: ByteCount,
   priority: Priority,
   conflicts: List<DriverName> = [],
+  // These two are optional so that a manifest that doesn't use them reads back without them.
+  needs: List<DriverName>? = none,
+  only_if_needed: Bool? = none,
+}
+
+pub Driver is Json { null_is_none = false }
+
+// The drivers that it needs directly.
+pub fn Driver.needed_names(self) -> [DriverName] {
+  if @needs is some(names) { names } else { [] }
 }
 
 pub data Manifest is Json {
@@ -28,17 +38,21 @@ pub data Manifest is Json {
 // These bound the memory that a manifest takes in use, which the size of its JSON alone wouldn't.
 const max_drivers = 10_000
 const max_conflicts = 50_000
+const max_needs = 50_000
 
-// No name is listed twice, and each conflict names another driver in the list.
+// No name is listed twice, and each conflict and each need names another driver in the list.
 pub spec fn Manifest.has_sound_names(self) -> Bool {
   (every later in 0..@drivers.size {
     every earlier in 0..later { @drivers[earlier].name != @drivers[later].name }
   })
     and every driver in @drivers {
-      every name in driver.conflicts {
-        name != driver.name and any other in @drivers { other.name == name }
-      }
+      (every name in driver.conflicts { @lists_another(driver, name) })
+        and every name in driver.needed_names() { @lists_another(driver, name) }
     }
+}
+
+spec fn Manifest.lists_another(self, driver: Driver, name: Str) -> Bool {
+  name != driver.name and any other in @drivers { other.name == name }
 }
 
 // The most JSON that a manifest may have, as it's sent and as it reads back. That's 1 MB, and room
@@ -50,6 +64,7 @@ spec fn Manifest.meets_requirements(self) -> Bool {
   @has_sound_names()
     and @drivers.size <= 10_000
     and @drivers.sum(driver => driver.conflicts.size) <= 50_000
+    and @drivers.sum(driver => driver.needed_names().size) <= 50_000
     and json.encode(self).size <= max_json_bytes  // Whoever reads it can send it back.
 }
 
@@ -68,6 +83,10 @@ pub fn Manifest.validate(self) {
       error.bad_request("can declare at most 50,000 conflicts in all"),
       "drivers",
     )
+  }
+
+  if @drivers.sum(driver => driver.needed_names().size) > max_needs {
+    fail error.with_field(error.bad_request("can declare at most 50,000 needs in all"), "drivers")
   }
 
   var names = Set<Text>()
@@ -91,14 +110,22 @@ pub fn Manifest.validate(self) {
   for at, driver in @drivers {
     if driver.conflicts.find_where(name => name == driver.name or not names.has(name))
         is some(bad) {
-      problem = error.bad_request("has to name another driver in the list")
-      fail error.with_field(problem, "drivers[{at}].conflicts[{bad}]")
+      fail names_no_other_driver("drivers[{at}].conflicts[{bad}]")
+    }
+
+    if driver.needed_names().find_where(name => name == driver.name or not names.has(name))
+        is some(bad) {
+      fail names_no_other_driver("drivers[{at}].needs[{bad}]")
     }
   }
 
   if json.encode(self).size > max_json_bytes {
     fail error.new(413, "The manifest would read back as more than 1.15 MB.", code: "too_large")
   }
+}
+
+fn names_no_other_driver(field: Str) -> error.Error {
+  error.with_field(error.bad_request("has to name another driver in the list"), field)
 }
 
 pub fn Manifest.is_valid(self) -> Bool {

@@ -68,6 +68,7 @@ test "only a valid manifest is saved" {
   expect not may_save([wifi, rival, wifi])
   expect not may_save([rival])
   expect not may_save([Driver { ..wifi, conflicts: ["wifi"] }])
+  expect not may_save([Driver { ..wifi, needs: ["mac80211"] }])
 }
 
 test "a member owns at most 50 teams" {
