@@ -347,6 +347,44 @@ test "a manifest may declare 50,000 needs, counting repeats" with scenarios {
   })
 }
 
+// Returns drivers of which each but the last needs the next.
+fn chain(count: Int) -> Text {
+  List
+    .filled_by(count, i => {
+      needs: List<Text> = if i + 1 < count { ["link{i + 1}"] } else { [] }
+      json.object()
+        .put("name", "link{i}")
+        .put("size", 1)
+        .put("priority", 1)
+        .put("needs", needs)
+        .finish()
+    })
+    .join(",")
+}
+
+// Saves a manifest, and then sends these drivers, which have to get 400 and change nothing.
+fn refusal_of(owner: TestClient, drivers: Str) -> Reply {
+  team = add_team(owner)
+  expect owner.put("{team}/manifest", one_driver("wifi")).status() == 200
+  earlier = owner.get("{team}/plan").body
+  refusal = owner.put("{team}/manifest", manifest_with(drivers))
+  expect refusal.status() == 400 and owner.get("{team}/plan").body == earlier
+  refusal
+}
+
+test "a group may have 100 drivers" with scenarios {
+  with_server(() => {
+    ann = sign_up("ann")
+    expect ann.put("{add_team(ann)}/manifest", manifest_with(chain(100))).status() == 200
+    expect refusal_of(ann, chain(101)).text_at("field") == "drivers[0].needs"
+
+    // The first of these has a group of just 100.
+    on_top = `{"name":"a","size":1,"priority":1,"needs":["link201"]},`
+      + `{"name":"b","size":1,"priority":1,"needs":["a"]},`
+    expect refusal_of(ann, on_top + chain(300)).text_at("field") == "drivers[1].needs"
+  })
+}
+
 test "a manifest is refused if it would read back too large to send" with scenarios {
   with_server(() => {
     ann = sign_up("ann")

@@ -1,6 +1,7 @@
 // What a team states: its boot partition, and the drivers that compete for it.
 import error
 import json { Json }
+import ./groups
 
 // A petabyte. Rounded up to a block it stays below 2^53, so every JSON reader gets it exactly.
 const max_bytes = 1_000_000_000_000_000
@@ -40,6 +41,8 @@ const max_drivers = 10_000
 const max_conflicts = 50_000
 const max_needs = 50_000
 
+const max_group = 100
+
 // No name is listed twice, and each conflict and each need names another driver in the list.
 pub spec fn Manifest.has_sound_names(self) -> Bool {
   (every later in 0..@drivers.size {
@@ -65,12 +68,14 @@ spec fn Manifest.meets_requirements(self) -> Bool {
     and @drivers.size <= 10_000
     and @drivers.sum(driver => driver.conflicts.size) <= 50_000
     and @drivers.sum(driver => driver.needed_names().size) <= 50_000
+    and (every at in 0..@drivers.size { groups.group_of(@drivers, at).size <= 100 })
     and json.encode(self).size <= max_json_bytes  // Whoever reads it can send it back.
 }
 
-// Fails with 400, and the field at fault, if the list is too long or its names don't add up. A
-// conflict with an unlisted driver is refused because it may be a typo, which would let the two
-// ship together. Fails with 413 if it would read back too large to be sent again.
+// Fails with 400, and the field at fault, if the list is too long, its names don't add up or a
+// group isn't allowed. A conflict with an unlisted driver is refused because it may be a typo,
+// which would let the two ship together. Fails with 413 if it would read back too large to be sent
+// again.
 pub fn Manifest.validate(self) {
   claim succeeds == @meets_requirements()
 
@@ -85,7 +90,8 @@ pub fn Manifest.validate(self) {
     )
   }
 
-  if @drivers.sum(driver => driver.needed_names().size) > max_needs {
+  need_count = @drivers.sum(driver => driver.needed_names().size)
+  if need_count > max_needs {
     fail error.with_field(error.bad_request("can declare at most 50,000 needs in all"), "drivers")
   }
 
@@ -119,6 +125,8 @@ pub fn Manifest.validate(self) {
     }
   }
 
+  if need_count > 0 { validate_groups(@drivers) }
+
   if json.encode(self).size > max_json_bytes {
     fail error.new(413, "The manifest would read back as more than 1.15 MB.", code: "too_large")
   }
@@ -126,6 +134,14 @@ pub fn Manifest.validate(self) {
 
 fn names_no_other_driver(field: Str) -> error.Error {
   error.with_field(error.bad_request("has to name another driver in the list"), field)
+}
+
+fn validate_groups(drivers: [Driver]) {
+  found = groups.find(drivers, most: max_group + 1)
+  if found.find_where(group => group.size > max_group) is some(at) {
+    problem = error.bad_request("makes a group of more than 100 drivers")
+    fail error.with_field(problem, "drivers[{at}].needs")
+  }
 }
 
 pub fn Manifest.is_valid(self) -> Bool {

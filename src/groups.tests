@@ -1,0 +1,21 @@
+import ./manifest { DriverName }
+
+// Each driver is named by its position, and needs those in its list.
+fn needing(needs: [List<Int>]) -> List<Driver> {
+  List.filled_by(needs.size, at => Driver {
+    name: "{at}",
+    size: 0,
+    priority: 0,
+    needs: needs[at].map(other => DriverName("{other}")),
+  })
+}
+
+test "a group follows chains, circles and repeats, and has each driver once" {
+  drivers = needing([[3, 1, 3], [2], [1], [2], []])
+  expect find(drivers, 5) == [[0, 1, 2, 3], [1, 2], [1, 2], [1, 2, 3], [4]]
+}
+
+test "a group that's too large is cut, and the others are whole" {
+  expect find(needing([[1], [2], [3], []]), 2) == [[0, 1], [1, 2], [2, 3], [3]]
+  expect find(needing([[], [0], [1], [2]]), 2) == [[0], [0, 1], [0, 1], [0, 1]]
+}
