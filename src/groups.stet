@@ -1,4 +1,5 @@
 // A driver's group is itself and all that it needs, directly or through others.
+import bitset { BitSet }
 import ./links { Links }
 import ./manifest { Driver }
 
@@ -52,4 +53,48 @@ fn add_member(edit groups: Links, member: Int, dependents: [List<Int>], most: Si
     groups[at].push(member)
     waiting.extend(dependents[at])
   }
+}
+
+pub spec fn are_free_of_conflicts(drivers: [Driver]) -> Bool {
+  every at in 0..drivers.size {
+    every a in 0..drivers.size {
+      every b in 0..drivers.size {
+        if is_in_group(drivers, at, a) and is_in_group(drivers, at, b) {
+          not drivers[a].conflicts.has(drivers[b].name)
+        }
+      }
+    }
+  }
+}
+
+// The group at `at` has both `declarer` and `rival`, which is among the declarer's conflicts.
+pub data Clash { at: Int, declarer: Int, rival: Int }
+
+// Finds the first group that has two drivers which conflict.
+//
+// Thousands of groups may share the drivers that declare most of the conflicts. So this visits each
+// conflict once, and compares the sets of groups that its two drivers are in.
+pub fn first_clash(drivers: [Driver], groups: [List<Int>]) -> Clash? {
+  var holders = List.filled(drivers.size, BitSet.new())
+  for at, group in groups {
+    for member in group { holders[member].add(at) }
+  }
+
+  var first: Clash? = none
+  for declarer, rivals in links.declared_conflicts(drivers) {
+    for rival in rivals {
+      at = least_shared(holders[declarer], holders[rival]) else continue
+      if first is some(earlier) and earlier.at <= at { continue }
+      first = Clash { at, declarer, rival }
+    }
+  }
+
+  first
+}
+
+fn least_shared(a: BitSet, b: BitSet) -> Size? {
+  if not a.has_any(b) { return none }
+  var both = copy a
+  both.retain_all(b)
+  both.first_from(0)
 }

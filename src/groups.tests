@@ -19,3 +19,17 @@ test "a group that's too large is cut, and the others are whole" {
   expect find(needing([[1], [2], [3], []]), 2) == [[0, 1], [1, 2], [2, 3], [3]]
   expect find(needing([[], [0], [1], [2]]), 2) == [[0], [0, 1], [0, 1], [0, 1]]
 }
+
+test "a clash is found in the first group that has both drivers, and in no other" {
+  var drivers = needing([[3], [4], [0, 1], [], [], [3, 4], [3]])
+  found = find(drivers, 7)
+  drivers[0].conflicts = ["1", "6"]
+  drivers[2].conflicts = ["5"]
+  expect first_clash(drivers, found) == Clash { at: 2, declarer: 0, rival: 1 }
+
+  drivers[0].conflicts = ["6"]
+  expect first_clash(drivers, found) is none
+
+  drivers[3].conflicts = ["6", "4"]
+  expect first_clash(drivers, found) == Clash { at: 2, declarer: 3, rival: 4 }
+}

@@ -24,6 +24,19 @@ pub fn needs(drivers: [Driver]) -> Links {
   drivers.map(driver => look_up(driver.needed_names(), positions))
 }
 
+// Links each driver to those in its own `conflicts`, in that order.
+pub fn declared_conflicts(drivers: [Driver]) -> Links {
+  claim result.size == drivers.size and stays_inside(result)
+  claim every a in 0..drivers.size {
+    every b in 0..drivers.size {
+      result[a].has(b) == drivers[a].conflicts.has(drivers[b].name)
+    }
+  }
+
+  positions = positions_by_name(drivers)
+  drivers.map(driver => look_up(driver.conflicts, positions))
+}
+
 // Turns each link around. Each of the new lists is in ascending order.
 pub fn reversed(links: [List<Int>]) -> Links {
   claim result.size == links.size and stays_inside(result)

@@ -385,6 +385,40 @@ test "a group may have 100 drivers" with scenarios {
   })
 }
 
+test "a group that has two conflicting drivers is refused, and only the sender is told their names"
+    with scenarios {
+  with_server(() => {
+    ann = sign_up("ann")
+    since = checkpoint()
+    drivers = `{"name":"a","size":1,"priority":1,"needs":["bravo","charlie"]},`
+      + `{"name":"bravo","size":1,"priority":1,"conflicts":["charlie"]},`
+      + `{"name":"charlie","size":1,"priority":1}`
+    refusal = refusal_of(ann, drivers)
+    expect refusal.text_at("field") == "drivers[0].needs"
+    expect refusal.text_at("message")
+      == "drivers[0].needs: makes a group with two drivers that conflict: bravo and charlie"
+    expect since.places_reached("charlie").is_empty()
+
+    // Whichever fault comes first in the list is the one that's reported, in the same form.
+    too_large = refusal_of(ann, "{chain(101)},{drivers}")
+    expect too_large.text_at("message")
+      == "drivers[0].needs: makes a group of more than 100 drivers"
+    expect refusal_of(ann, "{drivers},{chain(101)}").body == refusal.body
+    expect refusal.text_at("error") == too_large.text_at("error")
+
+    own_need = `{"name":"a","size":1,"priority":1},`
+      + `{"name":"b","size":1,"priority":1,"needs":["a"],"conflicts":["a"],"only_if_needed":true}`
+    expect refusal_of(ann, own_need).text_at("field") == "drivers[1].needs"
+  })
+}
+
+test "a need that's the driver itself, or isn't listed, leaves the earlier plan" with scenarios {
+  with_server(() => {
+    driver = `{"name":"a","size":1,"priority":1,"needs":["NEED"]}`.replace("NEED", each("a", "b"))
+    expect refusal_of(sign_up("ann"), driver).text_at("field") == "drivers[0].needs[0]"
+  })
+}
+
 test "a manifest is refused if it would read back too large to send" with scenarios {
   with_server(() => {
     ann = sign_up("ann")

@@ -69,6 +69,7 @@ spec fn Manifest.meets_requirements(self) -> Bool {
     and @drivers.sum(driver => driver.conflicts.size) <= 50_000
     and @drivers.sum(driver => driver.needed_names().size) <= 50_000
     and (every at in 0..@drivers.size { groups.group_of(@drivers, at).size <= 100 })
+    and groups.are_free_of_conflicts(@drivers)
     and json.encode(self).size <= max_json_bytes  // Whoever reads it can send it back.
 }
 
@@ -136,12 +137,33 @@ fn names_no_other_driver(field: Str) -> error.Error {
   error.with_field(error.bad_request("has to name another driver in the list"), field)
 }
 
+// Fails for the first driver whose group is too large, or has two drivers that conflict.
 fn validate_groups(drivers: [Driver]) {
   found = groups.find(drivers, most: max_group + 1)
-  if found.find_where(group => group.size > max_group) is some(at) {
-    problem = error.bad_request("makes a group of more than 100 drivers")
-    fail error.with_field(problem, "drivers[{at}].needs")
+  first_clash = groups.first_clash(drivers, found)
+  for at, group in found {
+    if group.size > max_group {
+      problem = error.bad_request("makes a group of more than 100 drivers")
+      fail error.with_field(problem, "drivers[{at}].needs")
+    }
+
+    if first_clash is some(clash) and clash.at == at {
+      problem = rivals_in_group(drivers[clash.declarer].name, drivers[clash.rival].name)
+      fail error.with_field(problem, "drivers[{at}].needs")
+    }
   }
+}
+
+// An error's own message is logged, so the names go beside it. `rivals_named_by` reads them back.
+fn rivals_in_group(declarer: Str, rival: Str) -> error.Error {
+  problem = error.bad_request("makes a group with two drivers that conflict")
+  error.with_sentence(problem, `{declarer} and {rival}`, [("declarer", declarer), ("rival", rival)])
+}
+
+pub fn rivals_named_by(refusal: error.Error) -> (Text, Text)? {
+  (_, values) = try refusal.sentence()
+  [("declarer", declarer), ("rival", rival)] = values else return none
+  (declarer, rival)
 }
 
 pub fn Manifest.is_valid(self) -> Bool {

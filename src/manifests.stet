@@ -7,7 +7,7 @@ import server/http { Request, Response, SignedIn }
 import server/private_rows { Private }
 import server/verbs { Verbs }
 import ./access { Viewer }
-import ./manifest { Manifest, max_json_bytes }
+import ./manifest { Manifest, max_json_bytes, rivals_named_by }
 import ./report { Report }
 import ./state { database, Revision, State }
 
@@ -19,7 +19,10 @@ pub fn add_routes(edit router: http.Router<Text>) {
     group => group.read("GET /plan", plan_for_build),
   )
   router.with(http.Options { max_body: max_json_bytes, cpu: 1s }, group => {
-    group.write("PUT /teams/:team/manifest", replace_manifest)
+    group.with_errors(
+      name_rivals,
+      inner => inner.write("PUT /teams/:team/manifest", replace_manifest),
+    )
   })
 }
 
@@ -59,6 +62,16 @@ fn replace_manifest(
     state.manifests.put(team, Private(team, Revision { id, manifest }))
     http.json_of(200, Saved { revision: id }).header("etag", version_of(id).etag())
   })
+}
+
+data Refusal is Json { error: Text, message: Text, field: Text }
+
+// Adds the names to the refusal of a group that has a conflict, in the usual form of an error.
+fn name_rivals(_: Request, failure: error.Error) -> Response {
+  (declarer, rival) = rivals_named_by(failure) else fail failure
+  message = "{failure.public_message()}: {declarer} and {rival}"
+  refusal = Refusal { error: "bad_request", message, field: error.field_of(failure) }
+  http.json(400, json.encode(refusal))
 }
 
 fn show_plan(caller: SignedIn<Text>, request: Request, team: Str) -> Report {

@@ -69,6 +69,7 @@ test "only a valid manifest is saved" {
   expect not may_save([rival])
   expect not may_save([Driver { ..wifi, conflicts: ["wifi"] }])
   expect not may_save([Driver { ..wifi, needs: ["mac80211"] }])
+  expect not may_save([Driver { ..wifi, needs: ["wifi-old"] }, rival])
 }
 
 test "a member owns at most 50 teams" {
