@@ -473,6 +473,32 @@ test "the plan follows the latest manifest" with scenarios {
   })
 }
 
+test "a manifest with needs and marks reads back, and has the same plan after a restart"
+    with scenarios {
+  with_server(() => {
+    ann = sign_up("ann")
+    team = add_team(ann)
+    manifest = `{"partition_size":70,"block_size":10,"drivers":[`
+      + `{"name":"iwlmvm","size":25,"priority":90,"conflicts":[],"needs":["mac80211"]},`
+      + `{"name":"audio","size":30,"priority":50,"conflicts":[]},`
+      + `{"name":"mac80211","size":21,"priority":5,"conflicts":[],"needs":["cfg80211"],"only_if_needed":true},`
+      + `{"name":"cfg80211","size":11,"priority":5,"conflicts":[],"only_if_needed":true},`
+      + `{"name":"led","size":20,"priority":1,"conflicts":[]}]}`
+    expect ann.put("{team}/manifest", manifest).status() == 200
+    plan = ann.get("{team}/plan")
+    expect plan.int_at("used") == 50 and plan.text_at("left_out.1.reason") == "not_needed"
+
+    power_loss()
+    start([])
+    expect ann.get("{team}/manifest").body == manifest
+    expect ann.get("{team}/plan").body == plan.body
+
+    expect ann.put("{team}/manifest", manifest.replace(":70,", ":100,")).status() == 200
+    expect ann.get("{team}/plan").json_at("chosen.1")
+      == `{"name":"cfg80211","priority":5,"rounded_size":20,"needed_by":"iwlmvm"}`
+  })
+}
+
 // Returns the engineer's path.
 fn invite(owner: TestClient, team: Str, name: Str) -> Text {
   expect owner.post("{team}/engineers", address_of(name)).status() == 204

@@ -30,6 +30,8 @@ pub fn Driver.needed_names(self) -> [DriverName] {
   if @needs is some(names) { names } else { [] }
 }
 
+pub fn Driver.is_only_if_needed(self) -> Bool { @only_if_needed == some(true) }
+
 pub data Manifest is Json {
   partition_size: ByteCount,
   block_size: BlockSize,

@@ -1,17 +1,30 @@
 // Chooses the drivers for a partition.
 //
 // A higher-priority driver beats every combination of lower ones, so there's nothing to search for:
-// go through the drivers from the highest down, and take each one that can join those taken so far.
-import ./manifest { BlockSize, ByteCount, Driver, DriverName, Manifest }
+// go through the drivers from the highest down, and take each one whose group can join those taken
+// so far.
+import ./groups { group_of, is_in_group }
+import ./links { Links }
+import ./manifest { BlockSize, ByteCount, Driver, Manifest }
+
+// `drivers` is in order of rank, and `outcomes` has one for each. A driver is known by its position
+// there, which is also the number of its turn.
+pub data Plan {
+  partition_size: ByteCount,
+  block_size: BlockSize,
+  drivers: List<Driver>,
+  outcomes: List<Outcome>,
+  free: ByteCount,
+}
+
+// A driver that's chosen on another's turn was brought in by that one.
+pub type Outcome = chosen(turn: Int) | left_out(Reason)
 
 pub type Reason =
-  | too_big               // It wouldn't fit even in the empty partition.
-  | conflict(DriverName)  // It can't ship with this chosen driver, which ranks ahead of it.
-  | outranked(ByteCount)  // The chosen drivers that rank ahead of it left only this much room.
-
-pub data LeftOut { driver: Driver, reason: Reason }
-
-pub data Plan { chosen: List<Driver>, left_out: List<LeftOut>, free: ByteCount }
+  | not_needed  // It's `only_if_needed`, and no chosen driver needs it.
+  | too_big(size: Int)  // Its group has this size, so it wouldn't fit even in the empty partition.
+  | conflict(member: Int, rival: Int)  // One of its group can't ship with a driver that was chosen.
+  | outranked(size: Int, room: ByteCount)  // The rest of its group has this size, and didn't fit.
 
 pub fn rounded_size(driver: Driver, block_size: BlockSize) -> Int {
   // It's the smallest multiple of the block size that's at least the driver's size.
@@ -43,147 +56,217 @@ fn ranked(drivers: [Driver], block_size: BlockSize) -> List<Driver> {
   drivers.sorted_by(driver => (-driver.priority, rounded_size(driver, block_size), driver.name[..]))
 }
 
-// The drivers chosen so far, arranged for finding a conflict without visiting each of them.
-type Conflicts {
-  chosen: Set<DriverName> = Set(),
-  // for each name, a chosen driver that declares it
-  barred_by: Map<DriverName, DriverName> = Map(),
-  drivers: ProofOnly<List<Driver>> = proof_only([]),
-}
-  claim every driver in @drivers { @chosen.has(driver.name) }
-  claim every driver in @drivers {
-    every name in driver.conflicts { @barred_by.has(name) }
-  }
-  claim every name in @chosen {
-    any driver in @drivers { driver.name == name }
-  }
-  claim every name, rival in @barred_by {
-    any driver in @drivers { driver.name == rival and driver.conflicts.has(name) }
-  }
+pub fn Plan.size_of(self, at: Int) -> Int { rounded_size(@drivers[at], @block_size) }
 
-fn Conflicts.add(edit self, driver: Driver) {
-  claim @drivers == old @drivers + [driver]
+fn Plan.is_chosen(self, at: Int) -> Bool { @outcomes[at] is :chosen(_) }
 
-  @drivers = proof_only(@drivers + [driver])
-  @chosen.add(driver.name)
-  for name in driver.conflicts { @barred_by[name] = driver.name }
+pub spec fn Plan.has(self, at: Int) -> Bool { 0 <= at < @drivers.size and at < @outcomes.size }
+
+pub spec fn Plan.has_needs(self) -> Bool {
+  any driver in @drivers { driver.needed_names().size > 0 }
 }
 
-// Returns the name of a chosen driver that this one can't ship with.
-fn Conflicts.rival_of(self, driver: Driver) -> DriverName? {
-  claim match result {
-    some(name) => any rival in @drivers { rival.name == name and are_in_conflict(rival, driver) }
-    none => every other in @drivers { not are_in_conflict(other, driver) }
-  }
+pub spec fn Plan.ships(self, at: Int) -> Bool { @has(at) and @outcomes[at] is :chosen(_) }
 
-  if @barred_by.get(driver.name) is some(rival) { return rival }
-  driver.conflicts.first_where(name => @chosen.has(name))
+spec fn Plan.is_chosen_before(self, turn: Int, at: Int) -> Bool {
+  @has(at) and @outcomes[at] is :chosen(earlier) and earlier < turn
 }
 
-spec fn are_in_conflict(a: Driver, b: Driver) -> Bool {
-  a.conflicts.has(b.name) or b.conflicts.has(a.name)
+pub spec fn Plan.space_of(self, at: Int) -> Int {
+  if 0 <= at < @drivers.size { rounded_size(@drivers[at], @block_size) } else { 0 }
 }
 
-spec fn are_compatible(drivers: [Driver]) -> Bool {
-  every later in 0..drivers.size {
-    every earlier in 0..later { not are_in_conflict(drivers[earlier], drivers[later]) }
-  }
+spec fn Plan.group_size(self, at: Int) -> Int {
+  group_of(@drivers, at).sum(member => @space_of(member))
 }
 
-// The room that the chosen drivers would leave if all those below `priority` were taken out.
-spec fn room_at(priority: Int, chosen: [Driver], manifest: Manifest) -> Int {
-  manifest.partition_size - chosen.sum(driver => {
-    if driver.priority >= priority { rounded_size(driver, manifest.block_size) } else { 0 }
+// The size of the part of a driver's group that wasn't chosen before its turn.
+spec fn Plan.size_to_add(self, turn: Int) -> Int {
+  group_of(@drivers, turn).sum(member => {
+    if @is_chosen_before(turn, member) { 0 } else { @space_of(member) }
   })
 }
 
-// The room that's left by the chosen drivers that rank ahead of this one.
-spec fn room_for(driver: Driver, chosen: [Driver], manifest: Manifest) -> Int {
-  block_size = manifest.block_size
-  manifest.partition_size - chosen.sum(each => {
-    if ranks_ahead(each, driver, block_size) { rounded_size(each, block_size) } else { 0 }
+spec fn Plan.room_at(self, turn: Int) -> Int {
+  @partition_size - range_list(0, @drivers.size).sum(at => {
+    if @is_chosen_before(turn, at) { @space_of(at) } else { 0 }
   })
 }
 
-spec fn keeps_out(rival: Driver, driver: Driver, block_size: BlockSize) -> Bool {
-  ranks_ahead(rival, driver, block_size) and are_in_conflict(rival, driver)
+spec fn are_in_conflict(drivers: [Driver], a: Int, b: Int) -> Bool {
+  0 <= a < drivers.size
+    and 0 <= b < drivers.size
+    and (drivers[a].conflicts.has(drivers[b].name) or drivers[b].conflicts.has(drivers[a].name))
 }
 
-// The reason is true, and it's the first that applies of too big, a conflict and being outranked.
-spec fn has_right_reason(out: LeftOut, chosen: [Driver], manifest: Manifest) -> Bool {
-  size = rounded_size(out.driver, manifest.block_size)
-  match out.reason {
-    :too_big => size > manifest.partition_size
-    :conflict(name) => size <= manifest.partition_size and any rival in chosen {
-      rival.name == name and keeps_out(rival, out.driver, manifest.block_size)
+spec fn Plan.is_barred(self, turn: Int, at: Int) -> Bool {
+  any rival in 0..@drivers.size {
+    @is_chosen_before(turn, rival) and are_in_conflict(@drivers, rival, at)
+  }
+}
+
+// The reason is true, and it's the first that applies in the order of `Reason`'s cases.
+spec fn Plan.is_right_reason(self, at: Int, reason: Reason) -> Bool {
+  0 <= at < @drivers.size
+    and @drivers[at].is_only_if_needed() == (reason is :not_needed)
+    and match reason {
+      :not_needed => true
+      :too_big(size) => size == @group_size(at) and size > @partition_size
+      :conflict(member, rival) => @group_size(at) <= @partition_size
+        and is_in_group(@drivers, at, member)
+        and @is_chosen_before(at, rival)
+        and are_in_conflict(@drivers, rival, member)
+        and (member == at or not @is_barred(at, at))
+      :outranked(size, room) => @group_size(at) <= @partition_size
+        and (every member in group_of(@drivers, at) { not @is_barred(at, member) })
+        and size == @size_to_add(at)
+        and room == @room_at(at)
+        and size > room
     }
-    :outranked(room) => room == room_for(out.driver, chosen, manifest)
-      and room < size <= manifest.partition_size
-      and every other in chosen { not keeps_out(other, out.driver, manifest.block_size) }
+}
+
+// It's chosen on the first turn that succeeds for a group that has it. That's never later than its
+// own, and never the turn of a driver that's `only_if_needed`.
+spec fn Plan.is_right_turn(self, at: Int, turn: Int) -> Bool {
+  is_in_group(@drivers, turn, at)
+    and @has(turn)
+    and @outcomes[turn] == :chosen(turn)
+    and not @drivers[turn].is_only_if_needed()
+    and (turn <= at or @drivers[at].is_only_if_needed())
+    and every member in group_of(@drivers, turn) { @is_chosen_before(turn + 1, member) }
+}
+
+spec fn Plan.has_right_outcome(self, at: Int) -> Bool {
+  @has(at) and match @outcomes[at] {
+    :chosen(turn) => @is_right_turn(at, turn)
+    :left_out(reason) => @is_right_reason(at, reason)
+  }
+}
+
+pub spec fn Plan.used(self) -> Int {
+  range_list(0, @drivers.size).sum(at => if @ships(at) { @space_of(at) } else { 0 })
+}
+
+pub spec fn Plan.is_compatible(self) -> Bool {
+  every a in 0..@drivers.size {
+    every b in 0..@drivers.size {
+      if @ships(a) and @ships(b) { not are_in_conflict(@drivers, a, b) }
+    }
+  }
+}
+
+// Whether it would stay if every driver below `priority` were taken out, with those it brought in.
+spec fn Plan.stays_at(self, priority: Int, at: Int) -> Bool {
+  @has(at) and @outcomes[at] is :chosen(turn) and @has(turn) and @drivers[turn].priority >= priority
+}
+
+// Whether the group of the driver at `at` could join the drivers that stay at `priority`.
+spec fn Plan.could_add(self, at: Int, priority: Int) -> Bool {
+  together = range_list(0, @drivers.size).sum(each => {
+    if @stays_at(priority, each) or is_in_group(@drivers, at, each) { @space_of(each) } else { 0 }
+  })
+
+  together <= @partition_size and every member in group_of(@drivers, at) {
+    every other in 0..@drivers.size {
+      if @stays_at(priority, other) { not are_in_conflict(@drivers, other, member) }
+    }
   }
 }
 
 pub fn plan(manifest: Manifest) -> Plan {
+  // Each driver has one outcome, and they're in order of rank.
+  claim is_permutation(result.drivers, manifest.drivers)
+  claim is_ranked(result.drivers, manifest.block_size)
+  claim result.outcomes.size == result.drivers.size
+  claim result.partition_size == manifest.partition_size
+    and result.block_size == manifest.block_size
+
   // The chosen drivers fit, since `free` can't be negative, and no two of them conflict.
-  claim result.chosen.sum(driver => rounded_size(driver, manifest.block_size)) + result.free
-    == manifest.partition_size
-  claim are_compatible(result.chosen)
+  claim result.used() + result.free == manifest.partition_size
+  claim if groups.are_free_of_conflicts(manifest.drivers) { result.is_compatible() }
 
-  // Each driver is either chosen or left out, once, and is given the right reason.
-  claim is_permutation(result.chosen + result.left_out.map(out => out.driver), manifest.drivers)
-  claim every out in result.left_out { has_right_reason(out, result.chosen, manifest) }
+  // Each driver is chosen on the right turn, or given the right reason.
+  claim every at in 0..result.drivers.size { result.has_right_outcome(at) }
 
-  // Both lists are in order of rank.
-  claim is_ranked(result.chosen, manifest.block_size)
-  claim is_ranked(result.left_out.map(out => out.driver), manifest.block_size)
-
-  // Whatever the reason says, a driver that's left out couldn't be added, even by giving up every
-  // lower-priority driver for it.
-  claim every out in result.left_out {
-    rounded_size(out.driver, manifest.block_size)
-        > room_at(out.driver.priority, result.chosen, manifest)
-      or any rival in result.chosen {
-        rival.priority >= out.driver.priority and are_in_conflict(rival, out.driver)
-      }
+  // A chosen driver ships with all that it needs.
+  claim every at in 0..result.drivers.size {
+    if result.ships(at) {
+      every member in group_of(result.drivers, at) { result.ships(member) }
+    }
   }
 
-  var chosen = List<Driver>(), left_out = List<LeftOut>(), conflicts = Conflicts {}
-  var free: ByteCount = manifest.partition_size
-  in_order = ranked(manifest.drivers, manifest.block_size)
-  for at, driver in in_order {
-    invariant chosen.sum(each => rounded_size(each, manifest.block_size)) + free
-      == manifest.partition_size
-    invariant are_compatible(chosen)  // A driver joins only if it has no rival among them.
-    invariant conflicts.drivers == chosen
-    invariant is_permutation(chosen + left_out.map(out => out.driver), in_order[..at])
-    invariant every out in left_out { has_right_reason(out, chosen, manifest) }
-    invariant every later in at..in_order.size {
-      every each in chosen { ranks_ahead(each, in_order[later], manifest.block_size) }
-    }
+  // Whatever the reason says, a driver that's left out couldn't be added with its group, even by
+  // giving up every lower-priority driver for it.
+  claim every at, driver in result.drivers {
+    result.ships(at) or driver.is_only_if_needed() or not result.could_add(at, driver.priority)
+  }
 
-    invariant every later in at..in_order.size {
-      every out in left_out {
-        ranks_ahead(out.driver, in_order[later], manifest.block_size)
-      }
-    }
+  drivers = ranked(manifest.drivers, manifest.block_size)
+  all_groups = groups.find(drivers, most: drivers.size)
+  var conflicts = Conflicts.among(drivers)
+  var made = Plan {
+    partition_size: manifest.partition_size,
+    block_size: manifest.block_size,
+    outcomes: List.filled(drivers.size, Outcome.left_out(:not_needed)),
+    drivers,
+    free: manifest.partition_size,
+  }
 
-    invariant every out in left_out {
-      if out.reason is :outranked(room) { free <= room }
-    }
-
-    size = rounded_size(driver, manifest.block_size)
-    if size > manifest.partition_size {
-      left_out.push(LeftOut { driver, reason: :too_big })
-    } else if conflicts.rival_of(driver) is some(rival) {
-      left_out.push(LeftOut { driver, reason: :conflict(rival) })
-    } else if size > free {
-      left_out.push(LeftOut { driver, reason: :outranked(free) })
+  for turn, group in all_groups {
+    if made.is_chosen(turn) or made.drivers[turn].is_only_if_needed() { continue }
+    if made.obstacle(turn, group, conflicts) is some(reason) {
+      made.outcomes[turn] = :left_out(reason)
     } else {
-      chosen.push(driver)
-      conflicts.add(driver)
-      free -= size
+      made.choose(turn, group, edit conflicts)
     }
   }
 
-  Plan { chosen, left_out, free }
+  made
+}
+
+// Returns why the group of the driver whose turn it is can't be chosen, or none if it can.
+fn Plan.obstacle(self, turn: Int, group: [Int], conflicts: Conflicts) -> Reason? {
+  group_size = group.sum(member => @size_of(member))
+  if group_size > @partition_size { return :too_big(group_size) }
+
+  if conflicts.rivals[turn].first_where(other => @is_chosen(other)) is some(rival) {
+    return :conflict(turn, rival)
+  }
+
+  for member in group {
+    if conflicts.barred_by[member] is some(rival) { return :conflict(member, rival) }
+  }
+
+  size_to_add = group.sum(member => if @is_chosen(member) { 0 } else { @size_of(member) })
+  if size_to_add > @free { :outranked(size_to_add, @free) } else { none }
+}
+
+fn Plan.choose(edit self, turn: Int, group: [Int], edit conflicts: Conflicts) {
+  for member in group {
+    if @is_chosen(member) { continue }
+    @outcomes[member] = :chosen(turn)
+    @free -= @size_of(member)
+    conflicts.bar_rivals_of(member)
+  }
+}
+
+// For each driver, `rivals` has all that it can't ship with, and `barred_by` has one of them that's
+// been chosen. That saves going through a needed driver's rivals on the turn of each that needs it.
+type Conflicts { rivals: Links, barred_by: List<Int?> }
+
+// A driver's own conflict is with the first of its `rivals` that's chosen, so their order shows in
+// a plan. Those that declare it come first, lowest in rank first, and then those that it declares.
+fn Conflicts.among(drivers: [Driver]) -> Conflicts {
+  declared = links.declared_conflicts(drivers)
+  var rivals = links.reversed(declared)
+  for at, own in declared {
+    rivals[at].reverse()
+    rivals[at].extend(own)
+  }
+
+  Conflicts { rivals, barred_by: List.filled(drivers.size, none) }
+}
+
+fn Conflicts.bar_rivals_of(edit self, chosen: Int) {
+  for rival in @rivals[chosen] { @barred_by[rival] = chosen }
 }

@@ -1,4 +1,4 @@
-import ./manifest { Priority }
+import ./manifest { DriverName, Priority }
 import ./model { best_set, drivers_from, Few, Sketch, Small }
 
 fn new_driver(name: Str, size: ByteCount, priority: Priority, conflicts: [Str] = []) -> Driver {
@@ -8,14 +8,30 @@ fn new_driver(name: Str, size: ByteCount, priority: Priority, conflicts: [Str] =
 // Describes a plan in one line, with the chosen drivers first.
 fn outcome(partition_size: ByteCount, block_size: BlockSize, take drivers: List<Driver>) -> Text {
   made = plan(Manifest { partition_size, block_size, drivers })
-  reasons = made.left_out.map(out => match out.reason {
-    :too_big => "{out.driver.name} is too big"
-    :conflict(rival) => "{out.driver.name} conflicts with {rival}"
-    :outranked(room) => "{out.driver.name} found {room} free"
-  })
+  var chosen = List<Text>(), reasons = List<Text>()
+  for at, driver in made.drivers {
+    name = driver.name
+    match made.outcomes[at] {
+      :chosen(turn) if turn == at => chosen.push(name)
+      :chosen(turn) => chosen.push("{name} for {made.drivers[turn].name}")
+      :left_out(:not_needed) => reasons.push("{name} isn't needed")
+      :left_out(:too_big(_)) => reasons.push("{name} is too big")
+      :left_out(:conflict(member, rival)) => {
+        whose: Text = if member == at { "" } else { "'s {made.drivers[member].name}" }
+        reasons.push("{name}{whose} conflicts with {made.drivers[rival].name}")
+      }
+      :left_out(:outranked(_, room)) => reasons.push("{name} found {room} free")
+    }
+  }
 
-  (made.chosen.map(driver => "{driver.name}") + reasons).join(", ")
+  (chosen + reasons).join(", ")
 }
+
+fn needing(driver: Driver, names: [Str]) -> Driver {
+  Driver { ..driver, needs: names.map(name => DriverName(name)) }
+}
+
+fn library(driver: Driver) -> Driver { Driver { ..driver, only_if_needed: true } }
 
 test "sizes are rounded up to whole blocks" {
   for (size, rounded) in [(0, 0), (1, 512), (511, 512), (512, 512), (513, 1024)] {
@@ -74,6 +90,46 @@ test "the first of tied drivers is chosen even if it keeps out two of its own pr
   expect outcome(9, 1, drivers) == "a, b conflicts with a, c conflicts with a"
 }
 
+// Plans from before there were needs named these rivals.
+test "of several rivals, it names the last to declare the conflict, or else the first it lists" {
+  (a, b, c) = (new_driver("a", 1, 4), new_driver("b", 1, 3), new_driver("c", 1, 2))
+  d = new_driver("d", 1, 1, ["b", "c", "a"])
+  expect outcome(9, 1, [a, b, c, d]) == "a, b, c, d conflicts with b"
+  expect outcome(9, 1, [new_driver("a", 1, 4, ["d"]), b, new_driver("c", 1, 2, ["d"]), d])
+    == "a, b, c, d conflicts with c"
+}
+
+test "a library keeps its own rank, and ships only once a chosen driver needs it" {
+  core = library(new_driver("core", 1, 9, ["b"]))
+  a = needing(new_driver("a", 1, 1), ["core"])
+  expect outcome(9, 1, [core, a]) == "core for a, a"
+  expect outcome(9, 1, [core, a, new_driver("b", 1, 5)])
+    == "b, core isn't needed, a's core conflicts with b"
+}
+
+test "libraries that need each other don't ship for each other's sake" {
+  a = library(needing(new_driver("a", 1, 2), ["b"]))
+  b = library(needing(new_driver("b", 1, 1), ["a"]))
+  expect outcome(9, 1, [a, b]) == "a isn't needed, b isn't needed"
+  expect outcome(0, 1, [a, b]) == "a isn't needed, b isn't needed"
+}
+
+test "a driver's own conflict comes before that of one it needs, even one that ranks ahead" {
+  drivers = [
+    new_driver("a", 1, 9, ["c"]),
+    new_driver("b", 1, 8, ["d"]),
+    new_driver("c", 1, 7),
+    needing(new_driver("d", 1, 6), ["c"]),
+  ]
+  expect outcome(9, 1, drivers) == "a, b, c conflicts with a, d conflicts with b"
+}
+
+test "a group is too big by its whole size, even if some of it is chosen" {
+  drivers = [new_driver("core", 6, 9), needing(new_driver("a", 4, 1), ["core", "core"])]
+  expect outcome(9, 1, drivers) == "core, a is too big"
+  expect outcome(10, 1, drivers) == "core, a"
+}
+
 test "no drivers, and the largest numbers" {
   expect outcome(0, 1, []) == ""
   most = 1_000_000_000_000_000
@@ -92,7 +148,13 @@ test "the plan is the best of all the sets that could ship" (
     drivers: drivers_from(sketches),
   }
 
-  expect plan(manifest).chosen.sorted_by(driver => driver.name[..]) == best_set(manifest)
+  made = plan(manifest)
+  var chosen = List<Driver>()
+  for at, driver in made.drivers {
+    if made.is_chosen(at) { chosen.push(driver) }
+  }
+
+  expect chosen.sorted_by(driver => driver.name[..]) == best_set(manifest)
 }
 
 test "the order of the team's list doesn't matter" (sketches: [Sketch], room: Small, block: Few) {

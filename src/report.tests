@@ -1,3 +1,4 @@
+import ./manifest { Driver, DriverName }
 import ./model { Few, Sketch, Small }
 
 test "a report explains each kind of reason" {
@@ -19,6 +20,114 @@ test "a report explains each kind of reason" {
       + `"explanation":"It can't ship with wifi, which ranks ahead of it."},`
       + `{"name":"audio","priority":5,"rounded_size":8192,"reason":"outranked",`
       + `"explanation":"It needs 8,192 bytes, and the drivers that rank ahead of it leave 4,096."}]}`
+}
+
+fn new_driver(name: Str, size: u8, priority: u8, needs: [Str] = []) -> Driver {
+  Driver { name, size, priority, needs: needs.map(other => DriverName(other)) }
+}
+
+// Has the fields of each line that say why, and then `used`.
+fn summary(partition_size: u8, drivers: [Driver]) -> List<Text> {
+  report = report_on(Manifest { partition_size, block_size: 10, drivers }, "r1")
+  chosen = report.chosen.map(line => "{line.name}{field("needed_by", line.needed_by)}")
+  left_out = report.left_out.map(line => {
+    rivals = field("conflicts_with", line.conflicts_with) + field("through", line.through)
+    "{line.name} ({line.rounded_size}) {line.reason}{rivals}: {line.explanation}"
+  })
+
+  chosen + left_out + ["used {report.used}"]
+}
+
+fn field(name: Str, value: Text?) -> Text { " {name}={value else return ""}" }
+
+fn wireless_drivers() -> List<Driver> {
+  [
+    new_driver("iwlmvm", 25, 90, ["mac80211"]),
+    new_driver("audio", 30, 50),
+    new_driver("mac80211", 21, 5, ["cfg80211"]),
+    new_driver("cfg80211", 11, 5),
+    new_driver("led", 20, 1),
+  ]
+}
+
+test "a driver brings in its whole group, ahead of higher drivers" {
+  expect summary(100, wireless_drivers()) == [
+    "iwlmvm",
+    "cfg80211 needed_by=iwlmvm",
+    "mac80211 needed_by=iwlmvm",
+    "led",
+    "audio (30) outranked: It needs 30 bytes, and the drivers chosen before its turn leave 20.",
+    "used 100",
+  ]
+}
+
+test "when a group is too big, its other drivers still have their turns" {
+  expect summary(70, wireless_drivers()) == [
+    "audio",
+    "cfg80211",
+    "led",
+    "iwlmvm (30) too_big: It needs 80 bytes with its dependencies, and the whole partition has 70.",
+    "mac80211 (30) outranked: It needs 30 bytes, and the drivers chosen before its turn leave 20.",
+    "used 70",
+  ]
+}
+
+test "a driver that's only_if_needed has no turn" {
+  var drivers = wireless_drivers()
+  for at in [2, 3] { drivers[at].only_if_needed = true }
+  expect summary(70, drivers) == [
+    "audio",
+    "led",
+    "iwlmvm (30) too_big: It needs 80 bytes with its dependencies, and the whole partition has 70.",
+    "cfg80211 (20) not_needed: It ships only if needed, and no chosen driver needs it.",
+    "mac80211 (30) not_needed: It ships only if needed, and no chosen driver needs it.",
+    "used 50",
+  ]
+  expect summary(100, drivers) == summary(100, wireless_drivers())
+}
+
+test "a shared driver takes its room once" {
+  drivers = [
+    new_driver("a", 20, 9, ["core"]),
+    new_driver("b", 20, 8, ["core"]),
+    new_driver("c", 10, 7, ["core", "fw"]),
+    new_driver("core", 40, 1),
+    new_driver("fw", 20, 0),
+  ]
+  expect summary(100, drivers) == [
+    "a",
+    "b",
+    "core needed_by=a",
+    "fw",
+    "c (10) outranked: It needs 30 bytes with what it would bring in, "
+      + "and the drivers chosen before its turn leave 20.",
+    "used 100",
+  ]
+}
+
+test "a conflict names the needed driver that has it, and whichever brought the rival in" {
+  drivers = [
+    new_driver("gpu", 10, 9, ["drm"]),
+    Driver { ..new_driver("vesa", 10, 8), conflicts: ["drm"] },
+    new_driver("splash", 10, 7, ["vesa"]),
+    new_driver("drm", 10, 1),
+  ]
+  expect summary(100, drivers) == [
+    "gpu",
+    "drm needed_by=gpu",
+    "vesa (10) conflict conflicts_with=drm: It can't ship with drm, which gpu brought in.",
+    "splash (10) conflict conflicts_with=drm through=vesa: "
+      + "It needs vesa, which can't ship with drm, which gpu brought in.",
+    "used 20",
+  ]
+}
+
+test "a circle ships whole or not at all" {
+  drivers = [new_driver("z", 50, 9), new_driver("x", 30, 5, ["y"]), new_driver("y", 30, 2, ["x"])]
+  why = "It needs 60 bytes with what it would bring in, and the drivers chosen before its turn leave 50."
+  expect summary(100, drivers)
+    == ["z", "x (30) outranked: {why}", "y (30) outranked: {why}", "used 50"]
+  expect summary(110, drivers) == ["z", "x", "y needed_by=x", "used 110"]
 }
 
 test "a report's numbers add up, and it has every driver" (manifest: Manifest) {
