@@ -11,7 +11,7 @@ import server/scenarios {
 import server/two_worlds
 import ./letters { folding_pairs }
 import ./manifest { Manifest }
-import ./model { Few, Sketch, Small }
+import ./model { Few, Sketch, Small, Wants }
 
 fn mail_settings() -> List<Text> {
   [
@@ -755,6 +755,7 @@ test "a key gets its own team's plan and nothing else, until it's revoked" with 
 
 test "a pipeline gets the model's report on whatever manifest was saved" (
   sketches: [Sketch],
+  wants: [Wants],
   room: Small,
   block: Few,
 ) with scenarios {
@@ -762,11 +763,13 @@ test "a pipeline gets the model's report on whatever manifest was saved" (
     ann = sign_up("ann")
     team = add_team(ann)
     (pipeline, _) = add_pipeline(ann, team)
-    manifest = model.valid_manifest(sketches, room, block)
-    revision = ann.put("{team}/manifest", json.encode(manifest)).text_at("revision")
-    for reply in [pipeline.get("/plan"), ann.get("{team}/plan")] {
-      expect reply.text_at("revision") == revision
-      model.expect_right_report(reply.body, manifest)
+    plain = model.valid_manifest(sketches, room, block)
+    for manifest in [plain, model.valid_with_needs(sketches, wants, room, block)] {
+      revision = ann.put("{team}/manifest", json.encode(manifest)).text_at("revision")
+      for reply in [pipeline.get("/plan"), ann.get("{team}/plan")] {
+        expect reply.text_at("revision") == revision
+        model.expect_right_report(reply.body, manifest)
+      }
     }
   })
 }

@@ -19,15 +19,70 @@ pub fn drivers_from(sketches: [Sketch]) -> List<Driver> {
   drivers
 }
 
+// What a sketch's driver needs. It's apart, so that tests can try the same drivers without it.
+pub data Wants { needs: (Few?, Few?), only_if_needed: Bool }
+
+// Some of the groups may then have a conflict.
+pub fn with_needs(take manifest: Manifest, wants: [Wants]) -> Manifest {
+  count = manifest.drivers.size
+  for at, each in wants.first_items(count) {
+    others = [each.needs.0, each.needs.1].filter_map(other => other).map(other => other % count)
+    manifest.drivers[at].needs =
+      others.filter(other => other != at).map(other => DriverName("{other}"))
+    manifest.drivers[at].only_if_needed = each.only_if_needed
+  }
+
+  manifest
+}
+
+// Leaves out each conflict that's inside a group, so a server accepts it.
+fn without_clashes(manifest: Manifest) -> Manifest {
+  groups = manifest.drivers.map(driver => group(driver, manifest).map(member => member.name))
+  var drivers = copy manifest.drivers
+  for edit driver in drivers {
+    name = driver.name
+    driver.conflicts.retain(rival => not groups.any(names => names.has(name) and names.has(rival)))
+  }
+
+  Manifest { ..manifest, drivers }
+}
+
+fn is_library(driver: Driver) -> Bool { driver.only_if_needed else false }
+
+// These drivers and all that they need, in the manifest's order.
+fn with_all_needed(drivers: [Driver], manifest: Manifest) -> List<Driver> {
+  var names = drivers.map(driver => driver.name)
+  for _ in manifest.drivers {
+    for driver in manifest.drivers {
+      if names.has(driver.name) and driver.needs is some(needs) {
+        for name in needs { names.push_unique(name) }
+      }
+    }
+  }
+
+  manifest.drivers.filter(driver => names.has(driver.name))
+}
+
+pub fn group(driver: Driver, manifest: Manifest) -> List<Driver> {
+  with_all_needed([driver], manifest)
+}
+
+fn are_rivals(a: Driver, b: Driver) -> Bool { a.conflicts.has(b.name) or b.conflicts.has(a.name) }
+
+pub fn has_conflict(set: [Driver]) -> Bool { set.any(a => set.any(b => are_rivals(a, b))) }
+
 fn space_for(driver: Driver, block_size: Int) -> Int {
   var space = 0
   while space < driver.size { space += block_size }
   space
 }
 
+fn space_for_all(set: [Driver], manifest: Manifest) -> Int {
+  set.sum(driver => space_for(driver, manifest.block_size))
+}
+
 fn can_ship(set: [Driver], manifest: Manifest) -> Bool {
-  set.sum(driver => space_for(driver, manifest.block_size)) <= manifest.partition_size
-    and set.all(a => set.all(b => not a.conflicts.has(b.name)))
+  space_for_all(set, manifest) <= manifest.partition_size and not has_conflict(set)
 }
 
 // Each driver is worth more than all of those behind it together.
@@ -39,12 +94,17 @@ fn worth(driver: Driver, manifest: Manifest) -> Int {
   }))
 }
 
+// A library is worth nothing, and is in a set only because another driver needs it.
 pub fn best_set(manifest: Manifest) -> List<Driver> {
   var sets: List<List<Driver>> = [[]]
-  for driver in manifest.drivers { sets += sets.map(set => set + [driver]) }
-  shippable = sets.filter(set => can_ship(set, manifest))
-  shippable.max_by(set => set.sum(driver => worth(driver, manifest)))
+  for driver in manifest.drivers {
+    if not is_library(driver) { sets += sets.map(set => set + [driver]) }
+  }
+
+  shippable = sets.filter(set => can_ship(with_all_needed(set, manifest), manifest))
+  best = shippable.max_by(set => set.sum(driver => worth(driver, manifest)))
     else panic("the empty set ships")
+  with_all_needed(best, manifest)
 }
 
 // Like `drivers_from`, but it leaves out conflicts with unlisted drivers, so a server accepts it.
@@ -55,25 +115,33 @@ pub fn valid_manifest(sketches: [Sketch], room: Small, block: Few) -> Manifest {
   Manifest { partition_size: 2 * room, block_size: block + 1, drivers }
 }
 
+pub fn valid_with_needs(sketches: [Sketch], wants: [Wants], room: Small, block: Few) -> Manifest {
+  without_clashes(with_needs(valid_manifest(sketches, room, block), wants))
+}
+
 // Checks each field of a report's JSON, and the order of its lists.
 pub fn expect_right_report(body: Str, manifest: Manifest) {
   report = json.parse(body)
   best = best_set(manifest)
-  used = best.sum(driver => space_for(driver, manifest.block_size))
+  used = space_for_all(best, manifest)
   expect report.at("partition_size").int() == manifest.partition_size
   expect report.at("block_size").int() == manifest.block_size
   expect report.at("used").int() == used
   expect report.at("free").int() == manifest.partition_size - used
 
+  in_order = manifest.drivers.sorted_by(each => -worth(each, manifest))
   var ahead = List<Driver>(), left_out_count = 0
-  for driver in manifest.drivers.sorted_by(each => -worth(each, manifest)) {
+  for driver in in_order {
     if best.has(driver) {
-      expect_names(report.at("chosen").item(ahead.size), driver, manifest)
+      line = report.at("chosen").item(ahead.size)
+      expect_names(line, driver, manifest)
+      expect line.at("needed_by").opt_text() == bringer_of(driver, best, manifest)
       ahead.push(driver)
     } else {
       line = report.at("left_out").item(left_out_count)
       expect_names(line, driver, manifest)
-      expect_explains(line, driver, ahead, manifest)
+      earlier = with_all_needed(ahead.filter(other => not is_library(other)), manifest)
+      expect_explains(line, driver, earlier, manifest)
       left_out_count += 1
     }
   }
@@ -82,30 +150,75 @@ pub fn expect_right_report(body: Str, manifest: Manifest) {
   expect report.at("left_out").items().count() == left_out_count
 }
 
+// The first of the chosen drivers to have a turn and this one in its group, unless that's itself.
+fn bringer_of(driver: Driver, chosen: [Driver], manifest: Manifest) -> Text? {
+  wanting = chosen.filter(other => not is_library(other) and group(other, manifest).has(driver))
+  first = wanting.max_by(other => worth(other, manifest)) else panic("nothing needs it")
+  if first == driver { none } else { first.name }
+}
+
 fn expect_names(line: json.Node, driver: Driver, manifest: Manifest) {
   expect line.at("name").text() == driver.name
   expect line.at("priority").int() == driver.priority
   expect line.at("rounded_size").int() == space_for(driver, manifest.block_size)
 }
 
-// `ahead` has the chosen drivers that rank ahead of this one.
-fn expect_explains(line: json.Node, driver: Driver, ahead: [Driver], manifest: Manifest) {
+// `earlier` has the drivers that were chosen before this one's turn.
+fn expect_explains(line: json.Node, driver: Driver, earlier: [Driver], manifest: Manifest) {
   (reason, explanation) = (line.at("reason").text(), line.at("explanation").text())
-  named_rival = line.at("conflicts_with").opt_text()
-  space = space_for(driver, manifest.block_size)
-  needs = if space == 1 { "It needs 1 byte" } else { "It needs {space} bytes" }
-  rivals =
-    ahead.filter(other => other.conflicts.has(driver.name) or driver.conflicts.has(other.name))
-  if space > manifest.partition_size {
-    expect reason == "too_big" and named_rival is none
+  if reason != "conflict" {
+    expect line.at("conflicts_with").opt_text() is none and line.at("through").opt_text() is none
+  }
+
+  members = group(driver, manifest)
+  barred = members.filter(member => earlier.any(other => are_rivals(member, other)))
+  if is_library(driver) {
+    expect reason == "not_needed"
+    expect explanation == "It ships only if needed, and no chosen driver needs it."
+  } else if space_for_all(members, manifest) > manifest.partition_size {
+    needs = needs_phrase(driver, members, " with its dependencies", manifest)
+    expect reason == "too_big"
     expect explanation == "{needs}, and the whole partition has {manifest.partition_size}."
-  } else if not rivals.is_empty() {
-    name = named_rival else panic("a conflict names no rival")
-    expect reason == "conflict" and rivals.any(rival => rival.name == name)
-    expect explanation == "It can't ship with {name}, which ranks ahead of it."
+  } else if barred.max_by(member => (member == driver, worth(member, manifest))) is some(member) {
+    expect reason == "conflict"
+    expect_explains_conflict(line, driver, member, earlier, manifest)
   } else {
-    room = manifest.partition_size - ahead.sum(other => space_for(other, manifest.block_size))
-    expect reason == "outranked" and named_rival is none
-    expect explanation == "{needs}, and the drivers that rank ahead of it leave {room}."
+    missing = members.filter(member => not earlier.has(member))
+    needs = needs_phrase(driver, missing, " with what it would bring in", manifest)
+    room = manifest.partition_size - space_for_all(earlier, manifest)
+    has_needs = manifest.drivers.any(each => group(each, manifest).size > 1)
+    which = if has_needs { "chosen before its turn" } else { "that rank ahead of it" }
+    expect reason == "outranked"
+    expect explanation == "{needs}, and the drivers {which} leave {room}."
+  }
+}
+
+fn needs_phrase(driver: Driver, counted: [Driver], if_more: Str, manifest: Manifest) -> Text {
+  space = space_for_all(counted, manifest)
+  needs = if space == 1 { "It needs 1 byte" } else { "It needs {space} bytes" }
+  if space > space_for(driver, manifest.block_size) { needs + if_more } else { needs }
+}
+
+// `member` is the one of the driver's group that has the conflict.
+fn expect_explains_conflict(
+  line: json.Node,
+  driver: Driver,
+  member: Driver,
+  earlier: [Driver],
+  manifest: Manifest,
+) {
+  name = line.at("conflicts_with").text()
+  rival = earlier.first_where(other => other.name == name) else panic("the rival isn't chosen")
+  expect are_rivals(member, rival)
+
+  (through, explanation) = (line.at("through").opt_text(), line.at("explanation").text())
+  brought = bringer_of(rival, earlier, manifest).map(bringer => "{bringer} brought in")
+  if member == driver {
+    expect through is none
+    expect explanation == "It can't ship with {name}, which {brought else "ranks ahead of it"}."
+  } else {
+    origin = brought else "was chosen earlier"
+    expect through is some(needed) and needed == member.name
+    expect explanation == "It needs {member.name}, which can't ship with {name}, which {origin}."
   }
 }

@@ -1,5 +1,5 @@
 import ./manifest { Driver, DriverName }
-import ./model { Few, Sketch, Small }
+import ./model { Few, Sketch, Small, Wants }
 
 test "a report explains each kind of reason" {
   manifest = json.decode<Manifest>(
@@ -141,4 +141,19 @@ test "a report's numbers add up, and it has every driver" (manifest: Manifest) {
 test "a report's JSON agrees with the model" (sketches: [Sketch], room: Small, block: Few) {
   manifest = model.valid_manifest(sketches, room, block)
   model.expect_right_report(json.encode(report_on(manifest, "r1")), manifest)
+}
+
+test "a report on drivers with needs agrees with the model, whatever their order" (
+  sketches: [Sketch; 8],
+  wants: [Wants],
+  room: Small,
+  block: Few,
+) {
+  manifest = model.valid_with_needs(sketches, wants, room, block)
+  for partition_size in [manifest.partition_size, 3 * manifest.partition_size] {
+    sized = Manifest { ..manifest, partition_size }
+    report = report_on(sized, "r1")
+    model.expect_right_report(json.encode(report), sized)
+    expect report == report_on(Manifest { ..sized, drivers: sized.drivers.reversed() }, "r1")
+  }
 }
