@@ -39,7 +39,7 @@ pub fn find(drivers: [Driver], most: Size) -> Links {
   claim result.size == drivers.size
   claim every at in 0..drivers.size { result[at] == group_of(drivers, at).first_items(most) }
 
-  dependents = links.reversed(links.needs(drivers))
+  dependents = links.naming(drivers, drivers.map(driver => driver.needed_names()))
   var groups = List.filled(drivers.size, List<Int>())
   for member in 0..drivers.size { add_member(edit groups, member, dependents, most) }
   groups
@@ -53,6 +53,18 @@ fn add_member(edit groups: Links, member: Int, dependents: [List<Int>], most: Si
     groups[at].push(member)
     waiting.extend(dependents[at])
   }
+}
+
+// For each driver, returns whether it's in another's group.
+pub fn needed(groups: [List<Int>]) -> List<Bool> {
+  var is_needed = List.filled(groups.size, false)
+  for at, group in groups {
+    for member in group {
+      if member != at { is_needed[member] = true }
+    }
+  }
+
+  is_needed
 }
 
 pub spec fn are_free_of_conflicts(drivers: [Driver]) -> Bool {
@@ -81,8 +93,8 @@ pub fn first_clash(drivers: [Driver], groups: [List<Int>]) -> Clash? {
   }
 
   var first: Clash? = none
-  for declarer, rivals in links.declared_conflicts(drivers) {
-    for rival in rivals {
+  for rival, declarers in links.naming(drivers, drivers.map(driver => driver.conflicts[..])) {
+    for declarer in declarers {
       at = least_shared(holders[declarer], holders[rival]) else continue
       if first is some(earlier) and earlier.at <= at { continue }
       first = Clash { at, declarer, rival }

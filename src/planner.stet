@@ -3,8 +3,8 @@
 // A higher-priority driver beats every combination of lower ones, so there's nothing to search for:
 // go through the drivers from the highest down, and take each one whose group can join those taken
 // so far.
+import ./conflicts { are_in_conflict, Conflicts }
 import ./groups { group_of, is_in_group }
-import ./links { Links }
 import ./manifest { BlockSize, ByteCount, Driver, Manifest }
 
 // `drivers` is in order of rank, and `outcomes` has one for each. A driver is known by its position
@@ -91,12 +91,6 @@ spec fn Plan.room_at(self, turn: Int) -> Int {
   @partition_size - range_list(0, @drivers.size).sum(at => {
     if @is_chosen_before(turn, at) { @space_of(at) } else { 0 }
   })
-}
-
-spec fn are_in_conflict(drivers: [Driver], a: Int, b: Int) -> Bool {
-  0 <= a < drivers.size
-    and 0 <= b < drivers.size
-    and (drivers[a].conflicts.has(drivers[b].name) or drivers[b].conflicts.has(drivers[a].name))
 }
 
 spec fn Plan.is_barred(self, turn: Int, at: Int) -> Bool {
@@ -203,7 +197,7 @@ pub fn plan(manifest: Manifest) -> Plan {
 
   drivers = ranked(manifest.drivers, manifest.block_size)
   all_groups = groups.find(drivers, most: drivers.size)
-  var conflicts = Conflicts.among(drivers)
+  var conflicts = Conflicts(drivers, groups.needed(all_groups))
   var made = Plan {
     partition_size: manifest.partition_size,
     block_size: manifest.block_size,
@@ -229,12 +223,11 @@ fn Plan.obstacle(self, turn: Int, group: [Int], conflicts: Conflicts) -> Reason?
   group_size = group.sum(member => @size_of(member))
   if group_size > @partition_size { return :too_big(group_size) }
 
-  if conflicts.rivals[turn].first_where(other => @is_chosen(other)) is some(rival) {
-    return :conflict(turn, rival)
-  }
-
+  if conflicts.rival_of(@drivers[turn]) is some(rival) { return :conflict(turn, rival) }
   for member in group {
-    if conflicts.barred_by[member] is some(rival) { return :conflict(member, rival) }
+    if member != turn and conflicts.rival_of_needed(member, @drivers[member]) is some(rival) {
+      return :conflict(member, rival)
+    }
   }
 
   size_to_add = group.sum(member => if @is_chosen(member) { 0 } else { @size_of(member) })
@@ -246,27 +239,6 @@ fn Plan.choose(edit self, turn: Int, group: [Int], edit conflicts: Conflicts) {
     if @is_chosen(member) { continue }
     @outcomes[member] = :chosen(turn)
     @free -= @size_of(member)
-    conflicts.bar_rivals_of(member)
+    conflicts.add(member, @drivers[member])
   }
-}
-
-// For each driver, `rivals` has all that it can't ship with, and `barred_by` has one of them that's
-// been chosen. That saves going through a needed driver's rivals on the turn of each that needs it.
-type Conflicts { rivals: Links, barred_by: List<Int?> }
-
-// A driver's own conflict is with the first of its `rivals` that's chosen, so their order shows in
-// a plan. Those that declare it come first, lowest in rank first, and then those that it declares.
-fn Conflicts.among(drivers: [Driver]) -> Conflicts {
-  declared = links.declared_conflicts(drivers)
-  var rivals = links.reversed(declared)
-  for at, own in declared {
-    rivals[at].reverse()
-    rivals[at].extend(own)
-  }
-
-  Conflicts { rivals, barred_by: List.filled(drivers.size, none) }
-}
-
-fn Conflicts.bar_rivals_of(edit self, chosen: Int) {
-  for rival in @rivals[chosen] { @barred_by[rival] = chosen }
 }
