@@ -3,6 +3,7 @@
 
 It starts in an empty folder, with the program's path in PROGRAM, and its port in PORT and URL.
 """
+import itertools
 import json
 import os
 import random
@@ -15,6 +16,7 @@ from concurrent.futures import ThreadPoolExecutor
 
 URL = os.environ["URL"].rstrip("/")
 MAX_DRIVERS, MAX_CONFLICTS, MAX_BODY = 10_000, 50_000, 1_150_000
+MAX_GROUP = 100
 MAX_TEAMS = 50
 PASSWORD = "a long password"
 
@@ -185,6 +187,157 @@ def test_largest_plans():
         server.kill()
 
 
+def short_names():
+    """Yields names that take as little JSON as they can."""
+    letters = [chr(code) for code in range(32, 127) if chr(code) not in '"\\']
+    for size in itertools.count(1):
+        yield from map("".join, itertools.product(letters, repeat=size))
+
+
+def new_driver(name, priority=0, size=1, conflicts=(), **more):
+    return {"name": name, "size": size, "priority": priority, "conflicts": list(conflicts)} | more
+
+
+def kernel_drivers():
+    """6,000 drivers in groups of up to 40, of which some are libraries and some conflict."""
+    rng, drivers = random.Random(1), []
+    for family in range(150):
+        names = [f"family{family}_{i}" for i in range(40)]
+        for at, name in enumerate(names):
+            needs = names[:at][-1:] + rng.sample(names[:at], min(at, 4))
+            rivals = [f"family{(family + 1) % 150}_{rng.randrange(40)}"] * (rng.random() < 0.05)
+            more = {"needs": needs, "only_if_needed": rng.random() < 0.2}
+            drivers.append(new_driver(name, rng.randrange(100), rng.randrange(40), rivals, **more))
+    rng.shuffle(drivers)
+    return drivers
+
+
+def shared_core(core_needs, core_conflicts):
+    """The most drivers, nearly all of which need a circle of 99, so that each group is full."""
+    names = list(itertools.islice(short_names(), MAX_DRIVERS))
+    core, rivals, users = names[: MAX_GROUP - 1], names[MAX_GROUP - 1 : 600], names[600:]
+    drivers = [new_driver(name, 1, needs=[core[0]]) for name in users]
+    drivers += [new_driver(name) for name in rivals]
+    for at, name in enumerate(core):
+        others = core[at + 1 :] + core[:at]
+        needs = list(itertools.islice(itertools.cycle(others), core_needs))
+        drivers.append(new_driver(name, conflicts=rivals[:core_conflicts], needs=needs))
+    return drivers
+
+
+def barred_core():
+    """Each turn is lost to the last of the conflicts that one needed driver declares."""
+    drivers = shared_core(1, 0)
+    rival, other = drivers[-MAX_GROUP], drivers[-MAX_GROUP - 1]
+    rival["priority"] = 2
+    drivers[-1]["conflicts"] = [other["name"]] * (MAX_CONFLICTS - 1) + [rival["name"]]
+    return drivers
+
+
+def longest_explanations():
+    """Each explanation has three of the longest names, whose JSON is six times their size."""
+    needed, rival, bringer = (letter.rjust(200, "\x01") for letter in "abc")
+    names = itertools.islice(short_names(), MAX_DRIVERS - 4)
+    return [new_driver(name, needs=["core"]) for name in names] + [
+        new_driver("core", needs=[needed]),
+        new_driver(needed, conflicts=[rival]),
+        new_driver(rival),
+        new_driver(bringer, 1, needs=[rival]),
+    ]
+
+
+def groups_by_name(manifest):
+    needs = {driver["name"]: set(driver.get("needs", [])) for driver in manifest["drivers"]}
+    groups = {}
+    for name in sorted(needs, key=lambda name: -len(needs[name])):
+        group, waiting = {name}, [name]
+        while waiting:
+            for other in needs[waiting.pop()] - group:
+                if other not in groups:
+                    waiting.append(other)
+                group |= groups.get(other, {other})
+        groups[name] = group
+    return groups
+
+
+def check_turns(manifest, plan):
+    """Plays each turn as README.md describes it, and checks every line. Returns the reasons."""
+    rounded, rivals = rounded_sizes(manifest), rivals_by_name(manifest)
+    groups = groups_by_name(manifest)
+    ranked = sorted(manifest["drivers"], key=lambda d: (-d["priority"], rounded[d["name"]], d["name"]))
+    left_out = {line["name"]: line for line in plan["left_out"]}
+    turn_of, barred, room = {}, set(), manifest["partition_size"]
+    for driver in ranked:
+        name, group = driver["name"], groups[driver["name"]]
+        if name in turn_of or driver.get("only_if_needed"):
+            continue
+        missing = [member for member in group if member not in turn_of]
+        whole, rest = (sum(rounded[member] for member in part) for part in (group, missing))
+        line = left_out.get(name)
+        if whole > manifest["partition_size"]:
+            assert line["reason"] == "too_big" and f"needs {whole:,} " in line["explanation"], line
+        elif group & barred:
+            member, rival = line.get("through", name), line["conflicts_with"]
+            assert line["reason"] == "conflict" and (member == name) == (name in barred), line
+            assert member in group and rival in rivals[member], line
+            assert rival in line["explanation"] and turn_of[rival] in line["explanation"], line
+        elif rest > room:
+            assert line["reason"] == "outranked" and f"needs {rest:,} " in line["explanation"], line
+            assert line["explanation"].endswith(f"leave {room:,}."), line
+        else:
+            turn_of |= dict.fromkeys(missing, name)
+            barred.update(*(rivals[member] for member in missing))
+            room -= rest
+
+    names = [driver["name"] for driver in ranked]
+    chosen = [(line["name"], line.get("needed_by", line["name"])) for line in plan["chosen"]]
+    assert chosen == [(name, turn_of[name]) for name in names if name in turn_of]
+    assert list(left_out) == [name for name in names if name not in turn_of]
+    assert plan["free"] == room
+    return {line["reason"] for line in plan["left_out"]}
+
+
+def within(seconds, *request, **options):
+    began = time.monotonic()
+    reply = call(*request, **options)
+    took = time.monotonic() - began
+    assert took < seconds, (request[:3], took)
+    return reply
+
+
+def test_largest_groups():
+    server = start(DATA="groups")
+    try:
+        token = sign_up("cy")
+        team = add_team(token)
+        all_reasons = {"not_needed", "too_big", "conflict", "outranked"}
+        for seconds, partition, drivers, reasons in [
+            (1, 40_000, kernel_drivers(), all_reasons - {"too_big"}),
+            (1, 800, kernel_drivers(), all_reasons - {"conflict"}),
+            (5, 5_000, shared_core(410, 0), {"outranked"}),
+            (5, 99, shared_core(1, 501), {"too_big", "conflict"}),
+            (5, 10_000, shared_core(200, 501), {"conflict"}),
+            (5, 10_000, barred_core(), {"conflict"}),
+            (5, 10_000, longest_explanations(), {"conflict"}),
+        ]:
+            manifest = {"partition_size": partition, "block_size": 1, "drivers": drivers}
+            within(seconds, 200, "PUT", f"{team}/manifest", manifest, token)
+            assert call(200, "GET", f"{team}/manifest", token=token) == manifest
+            plan = within(seconds, 200, "GET", f"{team}/plan", token=token)
+            assert check_turns(manifest, plan) >= reasons
+
+        # In one great circle, with the most needs, every group has every driver.
+        names = list(itertools.islice(short_names(), MAX_DRIVERS))
+        manifest["drivers"] = [
+            new_driver(name, needs=[names[at - back] for back in range(1, 6)])
+            for at, name in enumerate(names)
+        ]
+        refusal = within(5, 400, "PUT", f"{team}/manifest", manifest, token)
+        assert refusal["field"] == "drivers[0].needs"
+    finally:
+        server.kill()
+
+
 def test_room_for_others():
     """Accounts that save more JSON than the server has memory still leave room for the next."""
     small = {"DATA": "small", "STET_MEMORY": "128M"}
@@ -214,4 +367,5 @@ def test_room_for_others():
 
 
 test_largest_plans()
+test_largest_groups()
 test_room_for_others()
