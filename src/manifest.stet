@@ -70,9 +70,14 @@ spec fn Manifest.meets_requirements(self) -> Bool {
     and @drivers.size <= 10_000
     and @drivers.sum(driver => driver.conflicts.size) <= 50_000
     and @drivers.sum(driver => driver.needed_names().size) <= 50_000
-    and (every at in 0..@drivers.size { groups.group_of(@drivers, at).size <= 100 })
-    and groups.are_free_of_conflicts(@drivers)
+    and has_sound_groups(@drivers)
     and json.encode(self).size <= max_json_bytes  // Whoever reads it can send it back.
+}
+
+spec fn has_sound_groups(drivers: [Driver]) -> Bool {
+  opaque
+  groups.are_free_of_conflicts(drivers)
+    and every at in 0..drivers.size { groups.group_of(drivers, at).size <= 100 }
 }
 
 // Fails with 400, and the field at fault, if the list is too long, its names don't add up or a
@@ -128,7 +133,11 @@ pub fn Manifest.validate(self) {
     }
   }
 
-  if need_count > 0 { validate_groups(@drivers) }
+  if need_count > 0 {
+    validate_groups(@drivers)
+  } else {
+    proof groups.are_single_without_needs(@drivers)
+  }
 
   if json.encode(self).size > max_json_bytes {
     fail error.new(413, "The manifest would read back as more than 1.15 MB.", code: "too_large")
@@ -141,9 +150,15 @@ fn names_no_other_driver(field: Str) -> error.Error {
 
 // Fails for the first driver whose group is too large, or has two drivers that conflict.
 fn validate_groups(drivers: [Driver]) {
+  claim succeeds == has_sound_groups(drivers)
+
   found = groups.find(drivers, most: max_group + 1)
   first_clash = groups.first_clash(drivers, found)
   for at, group in found {
+    invariant every earlier in 0..at { groups.group_of(drivers, earlier).size <= 100 }
+    invariant if first_clash is some(clash) { at <= clash.at }
+
+    proof groups.has_members(drivers, at)
     if group.size > max_group {
       problem = error.bad_request("makes a group of more than 100 drivers")
       fail error.with_field(problem, "drivers[{at}].needs")
@@ -153,6 +168,19 @@ fn validate_groups(drivers: [Driver]) {
       problem = rivals_in_group(drivers[clash.declarer].name, drivers[clash.rival].name)
       fail error.with_field(problem, "drivers[{at}].needs")
     }
+  }
+
+  prove every at in 0..drivers.size {
+    every a in 0..drivers.size {
+      every b in 0..drivers.size {
+        if groups.is_in_group(drivers, at, a) and groups.is_in_group(drivers, at, b) {
+          not drivers[a].conflicts.has(drivers[b].name)
+        }
+      }
+    }
+  } by {
+    groups.has_members(drivers, at)
+    prove not groups.is_clash(drivers, found, at, a, b)
   }
 }
 

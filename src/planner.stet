@@ -3,6 +3,8 @@
 // A higher-priority driver beats every combination of lower ones, so there's nothing to search for:
 // go through the drivers from the highest down, and take each one whose group can join those taken
 // so far.
+part proofs/planner
+
 import ./conflicts { are_in_conflict, Conflicts }
 import ./groups { group_of, is_in_group }
 import ./manifest { BlockSize, ByteCount, Driver, Manifest }
@@ -149,6 +151,14 @@ pub spec fn Plan.is_compatible(self) -> Bool {
   }
 }
 
+pub spec fn Plan.ships_whole_groups(self) -> Bool {
+  every at in 0..@drivers.size {
+    every member in 0..@drivers.size {
+      if @ships(at) and is_in_group(@drivers, at, member) { @ships(member) }
+    }
+  }
+}
+
 // Whether it would stay if every driver below `priority` were taken out, with those it brought in.
 spec fn Plan.stays_at(self, priority: Int, at: Int) -> Bool {
   @has(at) and @outcomes[at] is :chosen(turn) and @has(turn) and @drivers[turn].priority >= priority
@@ -183,11 +193,7 @@ pub fn plan(manifest: Manifest) -> Plan {
   claim every at in 0..result.drivers.size { result.has_right_outcome(at) }
 
   // A chosen driver ships with all that it needs.
-  claim every at in 0..result.drivers.size {
-    if result.ships(at) {
-      every member in group_of(result.drivers, at) { result.ships(member) }
-    }
-  }
+  claim result.ships_whole_groups()
 
   // Whatever the reason says, a driver that's left out couldn't be added with its group, even by
   // giving up every lower-priority driver for it.
@@ -197,7 +203,8 @@ pub fn plan(manifest: Manifest) -> Plan {
 
   drivers = ranked(manifest.drivers, manifest.block_size)
   all_groups = groups.find(drivers, most: drivers.size)
-  var conflicts = Conflicts(drivers, groups.needed(all_groups))
+  is_needed = groups.needed(all_groups)
+  var conflicts = Conflicts(drivers, is_needed)
   var made = Plan {
     partition_size: manifest.partition_size,
     block_size: manifest.block_size,
@@ -206,39 +213,95 @@ pub fn plan(manifest: Manifest) -> Plan {
     free: manifest.partition_size,
   }
 
-  for turn, group in all_groups {
-    if made.is_chosen(turn) or made.drivers[turn].is_only_if_needed() { continue }
-    if made.obstacle(turn, group, conflicts) is some(reason) {
-      made.outcomes[turn] = :left_out(reason)
-    } else {
-      made.choose(turn, group, edit conflicts)
-    }
+  spec in_order = made.drivers
+  prove if groups.are_free_of_conflicts(manifest.drivers) {
+    groups.are_free_of_conflicts(in_order)
+  } by {
+    groups.order_makes_no_conflict(in_order, manifest.drivers)
   }
 
+  prove every at in 0..in_order.size { all_groups[at] == group_of(in_order, at) } by {
+    groups.has_members(in_order, at)
+  }
+
+  for turn, group in all_groups {
+    invariant identical(made.drivers, in_order)
+      and made.partition_size == manifest.partition_size
+      and made.block_size == manifest.block_size
+    invariant made.is_right_before(turn)
+    invariant made.is_tracked_by(conflicts) and conflicts.is_needed == is_needed
+
+    made.take_turn(turn, group, edit conflicts)
+  }
+
+  proof is_finished(made)
   made
+}
+
+fn Plan.take_turn(edit self, turn: Int, group: [Int], edit conflicts: Conflicts) {
+  proved require @is_ready_for(turn, group, conflicts)
+  claim @has_same_drivers(old self) and @is_right_before(turn + 1)
+  claim @is_tracked_by(conflicts) and conflicts.is_needed == old conflicts.is_needed
+
+  spec before = self
+  proof groups.has_members(@drivers, turn)
+  if @is_chosen(turn) or @drivers[turn].is_only_if_needed() { return }
+  if @obstacle(turn, group, conflicts) is some(reason) {
+    @outcomes[turn] = :left_out(reason)
+    proof stays_right_after_leaving_out(before, self, turn, reason)
+  } else {
+    @choose(turn, group, edit conflicts)
+    proof stays_right_after_choosing(before, self, turn)
+  }
 }
 
 // Returns why the group of the driver whose turn it is can't be chosen, or none if it can.
 fn Plan.obstacle(self, turn: Int, group: [Int], conflicts: Conflicts) -> Reason? {
+  proved require @is_ready_for(turn, group, conflicts) and not @drivers[turn].is_only_if_needed()
+  claim if result is some(reason) { @is_right_reason(turn, reason) } else { @can_join(turn) }
+
+  proof groups.has_members(@drivers, turn)
+  proof space_adds_up(self, turn)
+  prove every at in 0..@drivers.size { @ships(at) == @is_chosen_before(turn, at) }
+  prove @free == @room_at(turn)
   group_size = group.sum(member => @size_of(member))
+  prove group_size == @group_size(turn)
   if group_size > @partition_size { return :too_big(group_size) }
 
   if conflicts.rival_of(@drivers[turn]) is some(rival) { return :conflict(turn, rival) }
-  for member in group {
+  prove not @is_barred(turn, turn)
+  for done, member in group {
+    invariant every earlier in group[..done] { not @is_barred(turn, earlier) }
+
     if member != turn and conflicts.rival_of_needed(member, @drivers[member]) is some(rival) {
       return :conflict(member, rival)
     }
   }
 
   size_to_add = group.sum(member => if @is_chosen(member) { 0 } else { @size_of(member) })
+  prove size_to_add == @size_to_add(turn)
   if size_to_add > @free { :outranked(size_to_add, @free) } else { none }
 }
 
 fn Plan.choose(edit self, turn: Int, group: [Int], edit conflicts: Conflicts) {
-  for member in group {
+  proved require @is_tracked_by(conflicts) and @outcomes.size == @drivers.size
+  proved require every member in group { @has(member) }
+  claim @is_after_choosing(old self, turn, group)
+  claim @used() + @free == (old self).used() + old @free
+  claim @is_tracked_by(conflicts) and conflicts.is_needed == old conflicts.is_needed
+
+  spec start = self
+  spec is_needed = conflicts.is_needed
+  for done, member in group {
+    invariant @is_after_choosing(start, turn, group[..done])
+    invariant @used() + @free == start.used() + start.free
+    invariant @is_tracked_by(conflicts) and conflicts.is_needed == is_needed
+
+    spec before = self
     if @is_chosen(member) { continue }
     @outcomes[member] = :chosen(turn)
     @free -= @size_of(member)
     conflicts.add(member, @drivers[member])
+    proof uses_one_more(before, self, member)
   }
 }

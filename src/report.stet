@@ -1,4 +1,6 @@
 // A plan as clients see it, with an explanation for each driver that's left out.
+part proofs/report
+
 import json { Json }
 import ./groups
 import ./manifest { Manifest }
@@ -42,10 +44,41 @@ pub fn report_on(manifest: Manifest, revision: Str) -> Report {
     }
   }
 
+  // Nor does it lack a driver that another needs.
+  claim if manifest.has_sound_names() {
+    every driver in manifest.drivers {
+      every name in driver.needed_names() {
+        if result.ships(driver.name) { result.ships(name) }
+      }
+    }
+  }
+
   plan = planner.plan(manifest)
+  report = report_of(plan, revision)
+  proof adds_up(report, plan)
+  proof ships_as_planned(report, plan, manifest)
+  report
+}
+
+fn report_of(plan: Plan, revision: Str) -> Report {
+  require plan.outcomes.size == plan.drivers.size
+  claim result.revision == revision and result.describes(plan)
+  claim result.used == plan.partition_size - plan.free
+
   has_needs = plan.drivers.any(driver => not driver.needed_names().is_empty())
   var chosen = List<ChosenLine>(), left_out = List<LeftOutLine>()
   for at, outcome in plan.outcomes {
+    invariant chosen.size == chosen_before(plan, at).size
+      and left_out.size == left_out_before(plan, at).size
+    invariant every i in 0..chosen.size { chosen[i].describes(plan, chosen_before(plan, at)[i]) }
+    invariant every i in 0..left_out.size {
+      left_out[i].describes(plan, left_out_before(plan, at)[i])
+    }
+
+    prove chosen_before(plan, at + 1)
+      == if plan.ships(at) { chosen_before(plan, at) + [at] } else { chosen_before(plan, at) }
+    prove left_out_before(plan, at + 1)
+      == if plan.ships(at) { left_out_before(plan, at) } else { left_out_before(plan, at) + [at] }
     match outcome {
       :chosen(turn) => chosen.push(chosen_line(plan, at, turn))
       :left_out(reason) => left_out.push(left_out_line(plan, at, reason, has_needs))
@@ -64,6 +97,8 @@ pub fn report_on(manifest: Manifest, revision: Str) -> Report {
 }
 
 fn chosen_line(plan: Plan, at: Int, turn: Int) -> ChosenLine {
+  claim if plan.has(at) and plan.outcomes[at] == :chosen(turn) { result.describes(plan, at) }
+
   ChosenLine {
     name: plan.drivers[at].name,
     priority: plan.drivers[at].priority,
@@ -73,6 +108,12 @@ fn chosen_line(plan: Plan, at: Int, turn: Int) -> ChosenLine {
 }
 
 fn left_out_line(plan: Plan, at: Int, reason: Reason, has_needs: Bool) -> LeftOutLine {
+  claim if plan.has(at)
+      and plan.outcomes[at] == :left_out(reason)
+      and has_needs == plan.has_needs() {
+    result.describes(plan, at)
+  }
+
   LeftOutLine {
     name: plan.drivers[at].name,
     priority: plan.drivers[at].priority,
@@ -99,12 +140,16 @@ fn left_out_line(plan: Plan, at: Int, reason: Reason, has_needs: Bool) -> LeftOu
 }
 
 fn explain_too_big(plan: Plan, at: Int, size: Int) -> Text {
+  claim result == too_big_text(plan, at, size)
+
   others = if size == plan.size_of(at) { "" } else { " with its dependencies" }
   partition = plan.partition_size.with_commas()
   "It needs {size.with_noun("byte", "bytes")}{others}, and the whole partition has {partition}."
 }
 
 fn explain_conflict(plan: Plan, at: Int, member: Int, rival: Int) -> Text {
+  claim result == conflict_text(plan, at, member, rival)
+
   subject: Text = if member == at { "It" } else { "It needs {plan.drivers[member].name}, which" }
   :chosen(turn) = plan.outcomes[rival] else panic("a conflict is with a chosen driver")
   origin: Text = if turn != rival {
@@ -120,6 +165,8 @@ fn explain_conflict(plan: Plan, at: Int, member: Int, rival: Int) -> Text {
 
 // Where there are needs, drivers that rank behind this one may have taken some of the room.
 fn explain_outranked(plan: Plan, at: Int, size: Int, room: Int, has_needs: Bool) -> Text {
+  claim if has_needs == plan.has_needs() { result == outranked_text(plan, at, size, room) }
+
   others = if size == plan.size_of(at) { "" } else { " with what it would bring in" }
   earlier = if has_needs { "chosen before its turn" } else { "that rank ahead of it" }
   needs = "It needs {size.with_noun("byte", "bytes")}{others}"
@@ -182,6 +229,7 @@ spec fn outranked_text(plan: Plan, at: Int, size: Int, room: Int) -> [u8] {
 }
 
 spec fn LeftOutLine.describes(self, plan: Plan, at: Int) -> Bool {
+  opaque
   plan.has(at)
     and @name == plan.drivers[at].name
     and @priority == plan.drivers[at].priority
@@ -202,10 +250,18 @@ spec fn LeftOutLine.describes(self, plan: Plan, at: Int) -> Bool {
     }
 }
 
+spec fn chosen_before(plan: Plan, end: Int) -> [Int] {
+  range_list(0, end).filter(at => plan.ships(at))
+}
+
+spec fn left_out_before(plan: Plan, end: Int) -> [Int] {
+  range_list(0, end).filter(at => not plan.ships(at))
+}
+
 // Each driver has one line, and both lists are in the plan's order.
 spec fn Report.describes(self, plan: Plan) -> Bool {
-  chosen = range_list(0, plan.drivers.size).filter(at => plan.ships(at))
-  left_out = range_list(0, plan.drivers.size).filter(at => not plan.ships(at))
+  chosen = chosen_before(plan, plan.drivers.size)
+  left_out = left_out_before(plan, plan.drivers.size)
   @partition_size == plan.partition_size
     and @block_size == plan.block_size
     and @free == plan.free
