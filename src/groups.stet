@@ -86,7 +86,6 @@ fn add_member(
   spec before = groups
   var waiting: List<Int> = [member]
   while waiting.pop() is some(at) {
-    invariant groups.size == before.size
     invariant every each in waiting { is_in_group(drivers, each, member) }
     invariant every each in 0..groups.size {
       groups[each] == before[each]
@@ -195,10 +194,6 @@ pub fn first_clash(drivers: [Driver], groups: [List<Int>]) -> Clash? {
   holders = holders_of_each(groups)
   var first: Clash? = none
   for rival, declarers in links.naming(drivers, drivers.map(driver => driver.conflicts[..])) {
-    invariant if first is some(clash) {
-      is_clash(drivers, groups, clash.at, clash.declarer, clash.rival)
-    }
-
     invariant if first is none {
       every at in 0..groups.size {
         every a in 0..drivers.size {
@@ -239,15 +234,7 @@ fn holders_of_each(groups: [List<Int>]) -> List<BitSet> {
 
   var holders = List.filled(groups.size, BitSet.new())
   for at, group in groups {
-    invariant holders.size == groups.size
-    invariant every member in 0..groups.size {
-      every each: Int {
-        holders[member].has(each) == (0 <= each < at and groups[each].has(member))
-      }
-    }
-
     for done, member in group {
-      invariant holders.size == groups.size
       invariant every other in 0..groups.size {
         every each: Int {
           holders[other].has(each)

@@ -158,7 +158,6 @@ fn validate_groups(drivers: [Driver]) {
     invariant every earlier in 0..at { groups.group_of(drivers, earlier).size <= 100 }
     invariant if first_clash is some(clash) { at <= clash.at }
 
-    proof groups.has_members(drivers, at)
     if group.size > max_group {
       problem = error.bad_request("makes a group of more than 100 drivers")
       fail error.with_field(problem, "drivers[{at}].needs")
@@ -180,7 +179,6 @@ fn validate_groups(drivers: [Driver]) {
     }
   } by {
     groups.has_members(drivers, at)
-    prove not groups.is_clash(drivers, found, at, a, b)
   }
 }
 

@@ -220,14 +220,7 @@ pub fn plan(manifest: Manifest) -> Plan {
     groups.order_makes_no_conflict(in_order, manifest.drivers)
   }
 
-  prove every at in 0..in_order.size { all_groups[at] == group_of(in_order, at) } by {
-    groups.has_members(in_order, at)
-  }
-
   for turn, group in all_groups {
-    invariant identical(made.drivers, in_order)
-      and made.partition_size == manifest.partition_size
-      and made.block_size == manifest.block_size
     invariant made.is_right_before(turn)
     invariant made.is_tracked_by(conflicts) and conflicts.is_needed == is_needed
 
@@ -244,7 +237,6 @@ fn Plan.take_turn(edit self, turn: Int, group: [Int], edit conflicts: Conflicts)
   claim @is_tracked_by(conflicts) and conflicts.is_needed == old conflicts.is_needed
 
   spec before = self
-  proof groups.has_members(@drivers, turn)
   if @is_chosen(turn) or @drivers[turn].is_only_if_needed() { return }
   if @obstacle(turn, group, conflicts) is some(reason) {
     @outcomes[turn] = :left_out(reason)
@@ -290,13 +282,7 @@ fn Plan.choose(edit self, turn: Int, group: [Int], edit conflicts: Conflicts) {
   claim @used() + @free == (old self).used() + old @free
   claim @is_tracked_by(conflicts) and conflicts.is_needed == old conflicts.is_needed
 
-  spec start = self
-  spec is_needed = conflicts.is_needed
-  for done, member in group {
-    invariant @is_after_choosing(start, turn, group[..done])
-    invariant @used() + @free == start.used() + start.free
-    invariant @is_tracked_by(conflicts) and conflicts.is_needed == is_needed
-
+  for member in group {
     spec before = self
     if @is_chosen(member) { continue }
     @outcomes[member] = :chosen(turn)

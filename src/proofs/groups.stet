@@ -134,18 +134,6 @@ pub proof fn are_single_without_needs(drivers: [Driver]) {
   }
 
   claim every at in 0..drivers.size { group_of(drivers, at).size <= 1 }
-
-  prove every driver in drivers { driver.needed_names().size == 0 }
-  prove every at in 0..drivers.size {
-    every member in 0..drivers.size { is_in_group(drivers, at, member) == (at == member) }
-  }
-
-  prove every at in 0..drivers.size { group_of(drivers, at).size <= 1 } by {
-    has_members(drivers, at)
-    prove if group_of(drivers, at).size > 1 {
-      group_of(drivers, at)[0] == at and group_of(drivers, at)[1] == at
-    }
-  }
 }
 
 proof fn keeps_chains(a: [Driver], b: [Driver], steps: Int, other: Driver) {
@@ -173,7 +161,6 @@ proof fn keeps_depending(a: [Driver], b: [Driver], at: Int, other: Driver) {
     if needs_within(a, steps.count, a[at], other) { depends_on(b, a[at], other) }
   } by {
     keeps_chains(a, b, steps.count, other)
-    has_chain(b, steps, a[at], other)
   }
 }
 
@@ -181,7 +168,6 @@ pub proof fn order_makes_no_conflict(sorted: [Driver], listed: [Driver]) {
   require is_permutation(sorted, listed), are_free_of_conflicts(listed)
   claim are_free_of_conflicts(sorted)
 
-  permutation_has_same_items(sorted, listed)
   prove every at in 0..sorted.size {
     every a in 0..sorted.size {
       every b in 0..sorted.size {

@@ -105,7 +105,6 @@ proof fn keeps_reason(before: Plan, after: Plan, at: Int, reason: Reason) {
 
   claim after.is_right_reason(at, reason)
 
-  groups.has_members(after.drivers, at)
   prove after.group_size(at) == before.group_size(at)
   prove after.size_to_add(at) == before.size_to_add(at)
   prove after.room_at(at) == before.room_at(at)
@@ -120,7 +119,6 @@ proof fn could_not_join(made: Plan, at: Int, reason: Reason) {
 
   groups.has_members(made.drivers, at)
   space_adds_up(made, at)
-  if reason is :conflict(member, _) { prove made.is_barred(at, member) }
 }
 
 // So a driver that lost its own turn is never brought in later.
@@ -129,7 +127,6 @@ proof fn could_join_earlier(made: Plan, at: Int, turn: Int) {
   claim made.can_join(at)
 
   groups.has_inner_groups(made.drivers, turn, at)
-  groups.has_members(made.drivers, at)
   groups.has_members(made.drivers, turn)
   prove made.space_with(at) <= made.space_with(turn)
   prove every member in group_of(made.drivers, at) { not made.is_barred(turn, member) }
@@ -144,7 +141,6 @@ proof fn stays_right_after_leaving_out(before: Plan, after: Plan, turn: Int, rea
   prove every at in 0..after.drivers.size { after.ships(at) == before.ships(at) }
   prove after.used() == before.used()
   prove every at in 0..after.drivers.size { after.is_right_so_far(turn + 1, at) } by {
-    prove before.is_right_so_far(turn, at)
     match after.outcomes[at] {
       :chosen(earlier) => prove after.is_right_turn(at, earlier)
       :left_out(given) => if at <= turn { keeps_reason(before, after, at, given) }
@@ -166,9 +162,7 @@ proof fn stays_right_after_choosing(before: Plan, after: Plan, turn: Int) {
   }
 
   prove if groups.are_free_of_conflicts(after.drivers) { after.is_compatible() }
-  prove every member in group_of(after.drivers, turn) { after.is_chosen_before(turn + 1, member) }
   prove every at in 0..after.drivers.size { after.is_right_so_far(turn + 1, at) } by {
-    prove before.is_right_so_far(turn, at)
     match before.outcomes[at] {
       :chosen(earlier) => prove after.is_right_turn(at, earlier)
       :left_out(reason) => if is_in_group(before.drivers, turn, at) {
@@ -212,17 +206,12 @@ proof fn is_finished(made: Plan) {
     }
   } by {
     prove made.is_right_so_far(made.drivers.size, at)
-    if made.outcomes[at] is :chosen(turn) {
-      groups.has_inner_groups(made.drivers, turn, at)
-      groups.has_members(made.drivers, at)
-      groups.has_members(made.drivers, turn)
-    }
+    if made.outcomes[at] is :chosen(turn) { groups.has_inner_groups(made.drivers, turn, at) }
   }
 
   prove every at, driver in made.drivers {
     made.ships(at) or driver.is_only_if_needed() or not made.could_add(at, driver.priority)
   } by {
-    prove made.is_right_so_far(made.drivers.size, at)
     if made.outcomes[at] is :left_out(reason) and reason is not :not_needed {
       could_not_join(made, at, reason)
       could_not_add(made, at)

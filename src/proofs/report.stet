@@ -8,19 +8,11 @@ proof fn adds_up(report: Report, plan: Plan) {
   chosen = chosen_before(plan, plan.drivers.size)
   prove report.chosen.map(line => line.rounded_size) == chosen.map(at => plan.space_of(at))
   prove report.chosen.sum(line => line.rounded_size) == chosen.sum(at => plan.space_of(at))
-  filter_sum(range_list(0, plan.drivers.size), at => plan.ships(at), at => plan.space_of(at))
 }
 
 proof fn ships_by_name(report: Report, plan: Plan, at: Int) {
   require report.describes(plan), plan.has(at), plan.drivers.all_distinct(driver => driver.name)
   claim report.ships(plan.drivers[at].name) == plan.ships(at)
-
-  chosen = chosen_before(plan, plan.drivers.size)
-  if chosen.find(at) is some(i) { prove report.chosen[i].describes(plan, at) }
-  if report.chosen.find_where(line => line.name == plan.drivers[at].name) is some(i) {
-    prove report.chosen[i].describes(plan, chosen[i])
-    prove chosen[i] == at
-  }
 }
 
 proof fn ships_as_planned(report: Report, plan: Plan, manifest: Manifest) {
@@ -41,8 +33,6 @@ proof fn ships_as_planned(report: Report, plan: Plan, manifest: Manifest) {
   }
 
   if not manifest.has_sound_names() { return }
-  permutation_has_same_items(plan.drivers, manifest.drivers)
-  permutation_distinct(plan.drivers, manifest.drivers, driver => driver.name)
   prove every at in 0..plan.drivers.size {
     report.ships(plan.drivers[at].name) == plan.ships(at)
   } by {
