@@ -27,10 +27,20 @@ pub Driver is Json { null_is_none = false }
 
 // The drivers that it needs directly.
 pub fn Driver.needed_names(self) -> [DriverName] {
+  claim every name: DriverName {
+    result.has(name) == (@needs is some(names) and names.has(name))
+  }
+
+  claim result.size == (@needs?.size else 0)
+
   if @needs is some(names) { names } else { [] }
 }
 
-pub fn Driver.is_only_if_needed(self) -> Bool { @only_if_needed == some(true) }
+pub fn Driver.is_only_if_needed(self) -> Bool {
+  claim result == (@only_if_needed else false)
+
+  @only_if_needed == some(true)
+}
 
 pub data Manifest is Json {
   partition_size: ByteCount,

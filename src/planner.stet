@@ -106,7 +106,7 @@ spec fn Plan.is_right_reason(self, at: Int, reason: Reason) -> Bool {
   0 <= at < @drivers.size
     and @drivers[at].is_only_if_needed() == (reason is :not_needed)
     and match reason {
-      :not_needed => true
+      :not_needed => true  // No chosen driver needs it, by `ships_whole_groups`.
       :too_big(size) => size == @group_size(at) and size > @partition_size
       :conflict(member, rival) => @group_size(at) <= @partition_size
         and is_in_group(@drivers, at, member)
