@@ -4,14 +4,26 @@ An HTTP service that picks the highest-priority optional drivers that fit a boot
 saves a *manifest*, which has the partition's size, its block size and the drivers. Its build
 pipelines then ask for the *plan*, which says what to include and why each other driver is left out.
 
+A driver has a `name`, a `size` and a `priority`, and may have these:
+
+| Field | Meaning |
+|-|-|
+| `conflicts` | The drivers that it can't ship with, which counts whichever of the two declares it |
+| `needs` | The drivers that it can't work without. Its *group* is itself and all that it needs, directly or through others |
+| `only_if_needed` | If true, it's a library that's useless alone |
+
 Drivers are ranked by priority, largest first, then by rounded size, smallest first, and then by
-name. Each is chosen if it can join those chosen ahead of it. Otherwise it gets the first of these:
+name. They take turns in that order, except for one that's already chosen or is `only_if_needed`. On its
+turn a driver's whole group is chosen, if none of it conflicts with a chosen driver and those not yet
+chosen fit in the room that's left. One that's *brought in* on another's turn has that driver's name in
+`needed_by`. A driver that's left out gets the first of these:
 
 | `reason` | Meaning |
 |-|-|
-| `too_big` | Its rounded size is more than the whole partition |
-| `conflict` | It can't ship with the chosen driver in `conflicts_with`, whichever of them declared that |
-| `outranked` | The chosen drivers ahead of it left too little room |
+| `not_needed` | It's `only_if_needed`, and no chosen driver needs it |
+| `too_big` | Its group is larger than the whole partition |
+| `conflict` | It can't ship with the driver in `conflicts_with`, which was chosen before its turn. If it has no such conflict itself, `through` names the driver that it needs that does |
+| `outranked` | The part of its group that wasn't yet chosen is larger than the room that was left at its turn |
 
 ## Running it
 
@@ -32,7 +44,8 @@ name. Each is chosen if it can join those chosen ahead of it. Otherwise it gets 
 
 Manifests are kept on disk, so memory doesn't grow with them. The store also sets aside up to 350 MB
 of the disk. A build that kept them in memory can't open the data again, so back it up before you
-upgrade from one.
+upgrade from one. Nor can a build from before `needs` open it, once a manifest has used that or
+`only_if_needed`.
 
 ## A first plan
 
@@ -93,18 +106,22 @@ An error is `{"error": code, "message": text}`, with a `field` if one is at faul
 **Proved of the planner, for every manifest:**
 - A rounded size is the smallest multiple of the block size that's at least the driver's size.
 - The chosen drivers' rounded sizes never add up to more than the partition.
-- No two chosen drivers conflict.
-- Every driver is chosen or left out, exactly once, and both lists are in the order of rank above,
-  ties included.
-- A driver that's left out gets the first reason in the table that's true of it. A conflict names a
-  chosen rival that ranks ahead of it, and `outranked` has exactly the room that those ahead of it left.
-- A driver that's left out conflicts with a chosen one of equal or higher priority, or wouldn't fit
-  even if every lower-priority driver were taken out.
+- No two chosen drivers conflict, so long as no group has a conflict inside it. A saved manifest's never does.
+- A chosen driver's whole group is chosen.
+- Every driver has exactly one outcome, and they're in the order of rank above, ties included.
+- A driver is chosen on the first turn that succeeds for a group that has it. That's never the turn of
+  one that's `only_if_needed`, so a library ships only for a chosen driver that isn't one.
+- A driver that's left out gets the first reason in the table that's true of it, with the exact figures.
+  A conflict names a rival that was chosen before its turn, and its own conflict comes first.
+- A driver that's left out, unless it's `only_if_needed`, couldn't be added with its group even if every
+  lower-priority driver were taken out. One that was brought in counts at its bringer's priority.
 
 **Proved of the reply that has a plan:**
-- It's that plan line for line, with each name, priority, size, reason, `conflicts_with` and
-  explanation. `used` is the sum of the chosen lines, and `free` is the rest of the partition.
-- For a valid manifest, `chosen` never has two names of which one declares a conflict with the other.
+- It's that plan line for line and in that order, with each name, priority, size, `needed_by`, reason,
+  `conflicts_with`, `through` and explanation. `used` is the sum of the chosen lines, and `free` is the
+  rest of the partition.
+- For a valid manifest, `chosen` never has two names of which one declares a conflict with the other,
+  and it has every name that one of its drivers needs.
 - Its JSON reads back as the same reply.
 - Both plan routes' handlers return this reply for the saved manifest and revision of the right team,
   which is the one in the path, or the key's. That what's saved is what was sent, and the JSON's field
@@ -113,9 +130,9 @@ An error is `{"error": code, "message": text}`, with a `field` if one is at faul
 **Proved of every route,** trusting the library's sign-in, store and keys:
 - Only a team's owner changes who is in it, except that an engineer may leave.
 - Only a team's people change its manifest.
-- Only a valid manifest is saved: it repeats no name, each conflict names another of its drivers, it's
-  within the limits on drivers and conflicts, and its JSON is small enough to be sent back. The check
-  accepts every manifest that's like that.
+- Only a valid manifest is saved: it repeats no name, each conflict and need names another of its
+  drivers, no group has a conflict inside it, it's within the limits on drivers, conflicts, needs and
+  groups, and its JSON is small enough to be sent back. The check accepts every manifest that's like that.
 - A team's keys are made, listed or revoked only after that request has found that its caller owns the team.
 
 The first three are checked on each change too. A server that refused everyone would keep all four, so
@@ -139,10 +156,15 @@ names and numbers, and those that answer 429.
 - Mailed links: who gets one, how long it lasts, that it works once and that a newer one ends it.
 - A reset ends sessions but not keys. Making a key takes the owner's password, a key gets nothing but
   the plan, and a revoked one gets nothing.
-- Which field a refusal of a manifest names, If-Match, and what survives a crash.
+- Which field and drivers a refusal of a manifest names, If-Match, and what survives a crash.
+- Which rival or needed driver is named when several would do.
+- A manifest with no `needs` or `only_if_needed` reads back without them.
+- 6,000 drivers in groups of up to 40 are saved or planned in under a second, and the costliest manifests
+  that we could think of in under five.
 
 Replies are also tested against a model that tries every set of up to eight drivers, and the largest
 manifests are run through the built server, until they add up to more than its memory.
 
 **Neither:** no proof or test covers what a reply's CPU time gives away (see NOTES.md), or the password
-page's one line of script. The proofs don't say that a request can't panic or run out of time.
+page's one line of script. An upgrade from an older build's data was only tried by hand, though the
+compiler checks that its types can be read. The proofs don't say that a request can't panic or run out of time.
