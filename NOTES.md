@@ -1,7 +1,11 @@
 # Notes
 
 ## Open questions
-None.
+- **What should happen to a driver that needs one that's named in `without`?** The ticket doesn't say. It
+  can't ship without it (rule 8), and can't bring it in (rule 9). So for now it's left out too, however
+  high its priority, with a reason of its own, `needs_excluded`. Rule 3 therefore excepts it, though the
+  ticket excepts only the driver that's named. The other choice is to refuse such a request with 400
+  until it names those drivers too, but there may be more than 20 of them.
 
 ## Rules that must always hold
 1. The chosen drivers fit, those that were brought in included: their sizes, each rounded up to whole
@@ -9,7 +13,8 @@ None.
 2. No two chosen drivers conflict, whichever of them declared it, and however they were chosen.
 3. A driver that's left out, unless it's `only_if_needed`, couldn't be added with its group even if every
    lower-priority driver were taken out. One that was brought in counts at the priority of the driver
-   that brought it. This is how SPEC.md's last rule now reads.
+   that brought it. The rule doesn't apply if its group has a driver that the request excluded. This is
+   how SPEC.md's last rule now reads.
 4. Every driver is either chosen or left out with a reason, and the reason is true.
 5. Only a team's own people and keys see its drivers, and only its people change them.
 6. Only a team's owner lets people in or makes keys. Someone who was removed, or a key that was
@@ -17,6 +22,9 @@ None.
 7. Only someone who can read a person's mail can set their password, and each link works once.
 8. Every chosen driver ships with everything that it needs, and one that's `only_if_needed` ships only
    for the sake of a chosen driver that isn't.
+9. A driver that's named in `without` is never among that plan's chosen drivers, however well it would
+   fit, and whichever drivers need it.
+10. One request's `without` never changes the manifest, or the answer to any other request.
 
 ## Other rules
 - A larger number is a higher priority.
@@ -45,7 +53,12 @@ None.
   includes the partial block at the end, which no driver can use.
 - If several chosen drivers keep one out, `conflicts_with` names just one of them, which needn't be
   the highest. If several of the drivers that it needs have a conflict, `through` names the one that
-  ranks first.
+  ranks first. So it does if several of them are excluded.
+- An excluded driver brings nothing in. What it needs still has its own turn, or is `not_needed`.
+- `without` gets 400 if a value isn't exactly a listed driver's name, or there are more than 20, counting
+  repeats. The 404 for someone else's team or for no manifest comes first, unless a value can't be decoded.
+- In `without`, a + is a space and a comma is part of the name. Any other query parameter is ignored,
+  even a misspelling of `without`.
 - A team with no manifest has no plan: it gets 404 `no_manifest`, so a build fails rather than ship
   with no drivers. Only the latest manifest is kept.
 - Someone else's team gets 404, as if it didn't exist.
