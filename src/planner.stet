@@ -10,11 +10,12 @@ import ./groups { group_of, is_in_group }
 import ./manifest { BlockSize, ByteCount, Driver, Manifest }
 
 // `drivers` is in order of rank, and `outcomes` has one for each. A driver is known by its position
-// there, which is also the number of its turn.
+// there, which is also the number of its turn. Those named in `without` are excluded.
 pub data Plan {
   partition_size: ByteCount,
   block_size: BlockSize,
   drivers: List<Driver>,
+  without: List<Text>,
   outcomes: List<Outcome>,
   free: ByteCount,
 }
@@ -23,7 +24,9 @@ pub data Plan {
 pub type Outcome = chosen(turn: Int) | left_out(Reason)
 
 pub type Reason =
+  | excluded  // The request asked to leave it out.
   | not_needed  // It's `only_if_needed`, and no chosen driver needs it.
+  | needs_excluded(member: Int)  // Another of its group is excluded.
   | too_big(size: Int)  // Its group has this size, so it wouldn't fit even in the empty partition.
   | conflict(member: Int, rival: Int)  // One of its group can't ship with a driver that was chosen.
   | outranked(size: Int, room: ByteCount)  // The rest of its group has this size, and didn't fit.
@@ -62,6 +65,8 @@ pub fn Plan.size_of(self, at: Int) -> Int { rounded_size(@drivers[at], @block_si
 
 fn Plan.is_chosen(self, at: Int) -> Bool { @outcomes[at] is :chosen(_) }
 
+fn Plan.is_excluded(self, at: Int) -> Bool { @outcomes[at] is :left_out(:excluded) }
+
 pub spec fn Plan.has(self, at: Int) -> Bool { 0 <= at < @drivers.size and at < @outcomes.size }
 
 pub spec fn Plan.has_needs(self) -> Bool {
@@ -69,6 +74,15 @@ pub spec fn Plan.has_needs(self) -> Bool {
 }
 
 pub spec fn Plan.ships(self, at: Int) -> Bool { @has(at) and @outcomes[at] is :chosen(_) }
+
+spec fn Plan.is_unwanted(self, at: Int) -> Bool {
+  0 <= at < @drivers.size and @without.has(@drivers[at].name)
+}
+
+// Whether the request named this driver, or one that it needs.
+spec fn Plan.has_unwanted_member(self, at: Int) -> Bool {
+  any member in group_of(@drivers, at) { @is_unwanted(member) }
+}
 
 spec fn Plan.is_chosen_before(self, turn: Int, at: Int) -> Bool {
   @has(at) and @outcomes[at] is :chosen(earlier) and earlier < turn
@@ -104,9 +118,13 @@ spec fn Plan.is_barred(self, turn: Int, at: Int) -> Bool {
 // The reason is true, and it's the first that applies in the order of `Reason`'s cases.
 spec fn Plan.is_right_reason(self, at: Int, reason: Reason) -> Bool {
   0 <= at < @drivers.size
-    and @drivers[at].is_only_if_needed() == (reason is :not_needed)
+    and @is_unwanted(at) == (reason is :excluded)
+    and (reason is :excluded or @drivers[at].is_only_if_needed() == (reason is :not_needed))
+    and (reason is :excluded | :not_needed | :needs_excluded(_) or not @has_unwanted_member(at))
     and match reason {
+      :excluded => true
       :not_needed => true  // No chosen driver needs it, by `ships_whole_groups`.
+      :needs_excluded(member) => is_in_group(@drivers, at, member) and @is_unwanted(member)
       :too_big(size) => size == @group_size(at) and size > @partition_size
       :conflict(member, rival) => @group_size(at) <= @partition_size
         and is_in_group(@drivers, at, member)
@@ -177,13 +195,14 @@ spec fn Plan.could_add(self, at: Int, priority: Int) -> Bool {
   }
 }
 
-pub fn plan(manifest: Manifest) -> Plan {
+pub fn plan(manifest: Manifest, without: [Text] = []) -> Plan {
   // Each driver has one outcome, and they're in order of rank.
   claim is_permutation(result.drivers, manifest.drivers)
   claim is_ranked(result.drivers, manifest.block_size)
   claim result.outcomes.size == result.drivers.size
   claim result.partition_size == manifest.partition_size
     and result.block_size == manifest.block_size
+    and result.without == without
 
   // The chosen drivers fit, since `free` can't be negative, and no two of them conflict.
   claim result.used() + result.free == manifest.partition_size
@@ -196,9 +215,12 @@ pub fn plan(manifest: Manifest) -> Plan {
   claim result.ships_whole_groups()
 
   // Whatever the reason says, a driver that's left out couldn't be added with its group, even by
-  // giving up every lower-priority driver for it.
+  // giving up every lower-priority driver for it, unless the request excluded one of that group.
   claim every at, driver in result.drivers {
-    result.ships(at) or driver.is_only_if_needed() or not result.could_add(at, driver.priority)
+    result.ships(at)
+      or driver.is_only_if_needed()
+      or result.has_unwanted_member(at)
+      or not result.could_add(at, driver.priority)
   }
 
   drivers = ranked(manifest.drivers, manifest.block_size)
@@ -208,8 +230,11 @@ pub fn plan(manifest: Manifest) -> Plan {
   var made = Plan {
     partition_size: manifest.partition_size,
     block_size: manifest.block_size,
-    outcomes: List.filled(drivers.size, Outcome.left_out(:not_needed)),
+    outcomes: drivers.map(driver => {
+      Outcome.left_out(if without.has(driver.name) { :excluded } else { :not_needed })
+    }),
     drivers,
+    without,
     free: manifest.partition_size,
   }
 
@@ -237,7 +262,7 @@ fn Plan.take_turn(edit self, turn: Int, group: [Int], edit conflicts: Conflicts)
   claim @is_tracked_by(conflicts) and conflicts.is_needed == old conflicts.is_needed
 
   spec before = self
-  if @is_chosen(turn) or @drivers[turn].is_only_if_needed() { return }
+  if @is_chosen(turn) or @is_excluded(turn) or @drivers[turn].is_only_if_needed() { return }
   if @obstacle(turn, group, conflicts) is some(reason) {
     @outcomes[turn] = :left_out(reason)
     proof stays_right_after_leaving_out(before, self, turn, reason)
@@ -256,6 +281,10 @@ fn Plan.obstacle(self, turn: Int, group: [Int], conflicts: Conflicts) -> Reason?
   proof space_adds_up(self, turn)
   prove every at in 0..@drivers.size { @ships(at) == @is_chosen_before(turn, at) }
   prove @free == @room_at(turn)
+  if group.first_where(member => @is_excluded(member)) is some(member) {
+    return :needs_excluded(member)
+  }
+
   group_size = group.sum(member => @size_of(member))
   prove group_size == @group_size(turn)
   if group_size > @partition_size { return :too_big(group_size) }

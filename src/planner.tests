@@ -6,15 +6,22 @@ fn new_driver(name: Str, size: ByteCount, priority: Priority, conflicts: [Str] =
 }
 
 // Describes a plan in one line, with the chosen drivers first.
-fn outcome(partition_size: ByteCount, block_size: BlockSize, take drivers: List<Driver>) -> Text {
-  made = plan(Manifest { partition_size, block_size, drivers })
+fn outcome(
+  partition_size: ByteCount,
+  block_size: BlockSize,
+  take drivers: List<Driver>,
+  without: [Text] = [],
+) -> Text {
+  made = plan(Manifest { partition_size, block_size, drivers }, without)
   var chosen = List<Text>(), reasons = List<Text>()
   for at, driver in made.drivers {
     name = driver.name
     match made.outcomes[at] {
       :chosen(turn) if turn == at => chosen.push(name)
       :chosen(turn) => chosen.push("{name} for {made.drivers[turn].name}")
+      :left_out(:excluded) => reasons.push("{name} is excluded")
       :left_out(:not_needed) => reasons.push("{name} isn't needed")
+      :left_out(:needs_excluded(member)) => reasons.push("{name} lacks {made.drivers[member].name}")
       :left_out(:too_big(_)) => reasons.push("{name} is too big")
       :left_out(:conflict(member, rival)) => {
         whose: Text = if member == at { "" } else { "'s {made.drivers[member].name}" }
@@ -128,6 +135,58 @@ test "a group is too big by its whole size, even if some of it is chosen" {
   drivers = [new_driver("core", 6, 9), needing(new_driver("a", 4, 1), ["core", "core"])]
   expect outcome(9, 1, drivers) == "core, a is too big"
   expect outcome(10, 1, drivers) == "core, a"
+}
+
+test "an excluded driver takes no room, keeps no rival out and brings nothing in" {
+  drivers = [
+    needing(new_driver("a", 6, 9, ["b"]), ["core", "fw"]),
+    new_driver("b", 7, 8),
+    library(new_driver("core", 1, 2)),
+    new_driver("fw", 2, 1),
+  ]
+  expect outcome(9, 1, drivers) == "a, core for a, fw for a, b conflicts with a"
+  expect outcome(9, 1, drivers, ["a"]) == "b, fw, a is excluded, core isn't needed"
+}
+
+test "being excluded comes before every other reason" {
+  drivers = [
+    new_driver("a", 9, 9),
+    library(new_driver("b", 1, 8)),
+    new_driver("c", 10, 7),
+    new_driver("d", 0, 6, ["a"]),
+    needing(new_driver("e", 1, 5), ["b"]),
+    new_driver("f", 1, 4),
+  ]
+  expect outcome(9, 1, drivers, ["f", "e", "d", "c", "b"])
+    == "a, b is excluded, c is excluded, d is excluded, e is excluded, f is excluded"
+}
+
+test "an excluded driver is never brought in, so those that need it stay out" {
+  core = new_driver("core", 0, each(9, 0))
+  drivers = [
+    needing(new_driver("a", 1, 5), ["b"]),
+    needing(new_driver("b", 1, 4), ["core"]),
+    each(core, library(core), needing(core, ["a"])),
+  ]
+  expected = if core.priority == 9 {
+    "core is excluded, a lacks core, b lacks core"
+  } else {
+    "a lacks core, b lacks core, core is excluded"
+  }
+
+  // That's the reason even if their groups are too big.
+  expect outcome(each(9, 0), 1, drivers, ["core"]) == expected
+}
+
+test "of several excluded drivers that it needs, it names the one that ranks first" {
+  drivers = [
+    needing(new_driver("a", 1, 9), ["lib", "b"]),
+    library(needing(new_driver("lib", 1, 3), ["c"])),
+    new_driver("c", 1, 2),
+    new_driver("b", 1, 1),
+  ]
+  expect outcome(9, 1, drivers, ["b", "c"])
+    == "a lacks c, lib isn't needed, c is excluded, b is excluded"
 }
 
 test "no drivers, and the largest numbers" {

@@ -18,7 +18,7 @@ pub data Report is Json {
 
 pub data ChosenLine is Json { name: Text, priority: Int, rounded_size: Int, needed_by: Text? }
 
-pub type ReasonName = not_needed | too_big | conflict | outranked
+pub type ReasonName = excluded | not_needed | needs_excluded | too_big | conflict | outranked
 
 pub data LeftOutLine is Json {
   name: Text,
@@ -30,9 +30,9 @@ pub data LeftOutLine is Json {
   explanation: Text,
 }
 
-pub fn report_on(manifest: Manifest, revision: Str) -> Report {
+pub fn report_on(manifest: Manifest, revision: Str, without: [Text] = []) -> Report {
   // It's the planner's plan, line for line, so all that's claimed of that is true of this.
-  claim result.revision == revision and result.describes(planner.plan(manifest))
+  claim result.revision == revision and result.describes(planner.plan(manifest, without))
 
   // A build that installs the chosen names never overflows the partition or ships two rivals.
   claim result.used == result.chosen.sum(line => line.rounded_size)
@@ -53,7 +53,7 @@ pub fn report_on(manifest: Manifest, revision: Str) -> Report {
     }
   }
 
-  plan = planner.plan(manifest)
+  plan = planner.plan(manifest, without)
   report = report_of(plan, revision)
   proof adds_up(report, plan)
   proof ships_as_planned(report, plan, manifest)
@@ -119,19 +119,24 @@ fn left_out_line(plan: Plan, at: Int, reason: Reason, has_needs: Bool) -> LeftOu
     priority: plan.drivers[at].priority,
     rounded_size: plan.size_of(at),
     reason: match reason {
+      :excluded => :excluded
       :not_needed => :not_needed
+      :needs_excluded(_) => :needs_excluded
       :too_big(_) => :too_big
       :conflict(_, _) => :conflict
       :outranked(_, _) => :outranked
     },
     conflicts_with: if reason is :conflict(_, rival) { plan.drivers[rival].name } else { none },
-    through: if reason is :conflict(member, _) and member != at {
+    through: if reason is :needs_excluded(member) | :conflict(member, _) and member != at {
       plan.drivers[member].name
     } else {
       none
     },
     explanation: match reason {
+      :excluded => "This request asked to leave it out."
       :not_needed => "It ships only if needed, and no chosen driver needs it."
+      :needs_excluded(member) =>
+        "It needs {plan.drivers[member].name}, which this request asked to leave out."
       :too_big(size) => explain_too_big(plan, at, size)
       :conflict(member, rival) => explain_conflict(plan, at, member, rival)
       :outranked(size, room) => explain_outranked(plan, at, size, room, has_needs)
@@ -235,10 +240,16 @@ spec fn LeftOutLine.describes(self, plan: Plan, at: Int) -> Bool {
     and @priority == plan.drivers[at].priority
     and @rounded_size == plan.space_of(at)
     and plan.outcomes[at] is :left_out(reason)
-    and (reason is :conflict(_, _) or (@conflicts_with is none and @through is none))
+    and (reason is :conflict(_, _) or @conflicts_with is none)
+    and (reason is :conflict(_, _) | :needs_excluded(_) or @through is none)
     and match reason {
+      :excluded => @reason is :excluded and @explanation == "This request asked to leave it out."
       :not_needed => @reason is :not_needed
         and @explanation == "It ships only if needed, and no chosen driver needs it."
+      :needs_excluded(member) => @reason is :needs_excluded
+        and names_if_other(@through, plan, at, member)
+        and @explanation
+          == "It needs " + name_at(plan, member) + ", which this request asked to leave out."
       :too_big(size) => @reason is :too_big and @explanation == too_big_text(plan, at, size)
       :conflict(member, rival) => @reason is :conflict
         and @conflicts_with is some(name)

@@ -27,8 +27,8 @@ fn new_driver(name: Str, size: u8, priority: u8, needs: [Str] = []) -> Driver {
 }
 
 // Has the fields of each line that say why, and then `used`.
-fn summary(partition_size: u8, drivers: [Driver]) -> List<Text> {
-  report = report_on(Manifest { partition_size, block_size: 10, drivers }, "r1")
+fn summary(partition_size: u8, drivers: [Driver], without: [Text] = []) -> List<Text> {
+  report = report_on(Manifest { partition_size, block_size: 10, drivers }, "r1", without)
   chosen = report.chosen.map(line => "{line.name}{field("needed_by", line.needed_by)}")
   left_out = report.left_out.map(line => {
     rivals = field("conflicts_with", line.conflicts_with) + field("through", line.through)
@@ -84,6 +84,18 @@ test "a driver that's only_if_needed has no turn" {
     "used 50",
   ]
   expect summary(100, drivers) == summary(100, wireless_drivers())
+}
+
+test "a driver that needs an excluded one says which, and others have its room" {
+  why = "needs_excluded through=cfg80211: It needs cfg80211, which this request asked to leave out."
+  expect summary(100, wireless_drivers(), ["cfg80211"]) == [
+    "audio",
+    "led",
+    "iwlmvm (30) {why}",
+    "cfg80211 (20) excluded: This request asked to leave it out.",
+    "mac80211 (30) {why}",
+    "used 50",
+  ]
 }
 
 test "a shared driver takes its room once" {
