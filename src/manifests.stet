@@ -74,38 +74,70 @@ fn name_rivals(_: Request, failure: error.Error) -> Response {
   http.json(400, json.encode(refusal))
 }
 
-fn show_plan(caller: SignedIn<Text>, request: Request, team: Str) -> Report {
+// `without` names the drivers to leave out of this one plan.
+data PlanQuery is http.Query { without: List<Text> = [] }
+
+fn show_plan(caller: SignedIn<Text>, request: Request, team: Str, query: PlanQuery) -> Report {
   claim if succeeds {
-    any current_plan(_, viewer) returned made { viewer.is_for(team) and made == result }
+    any current_plan(_, viewer, without) returned made {
+      viewer.is_for(team) and without == query.without and made == result
+    }
   }
 
-  database.read(request, state => plan_reply(state, caller, team))
+  database.read(request, state => plan_reply(state, caller, team, query.without))
 }
 
-pub fn plan_reply(state: State, caller: SignedIn<Text>, team: Str) -> Report {
-  current_plan(state, access.as_member(state, caller, team, :use_team))
+pub fn plan_reply(state: State, caller: SignedIn<Text>, team: Str, without: [Text]) -> Report {
+  current_plan(state, access.as_member(state, caller, team, :use_team), without)
 }
 
-fn plan_for_build(caller: SignedIn<Text>, request: Request) -> Report {
+fn plan_for_build(caller: SignedIn<Text>, request: Request, query: PlanQuery) -> Report {
   claim if succeeds {
-    any current_plan(_, viewer) returned made {
-      made == result and any access.as_pipeline(everyone, _) returned _ {
-        api_keys.team_of(everyone, caller) is some(team) and viewer.is_for(team)
-      }
+    any current_plan(_, viewer, without) returned made {
+      without == query.without
+        and made == result
+        and any access.as_pipeline(everyone, _) returned _ {
+          api_keys.team_of(everyone, caller) is some(team) and viewer.is_for(team)
+        }
     }
   }
 
   pipeline = access.as_pipeline(database.members(), caller)
-  database.read(request, state => current_plan(state, pipeline))
+  database.read(request, state => current_plan(state, pipeline, query.without))
 }
 
-pub fn current_plan(state: State, viewer: Viewer) -> Report {
-  claim if viewer.saved_revision(state) is some(saved) {
-    succeeds and result == report.report_on(saved.manifest, saved.id)
+pub fn current_plan(state: State, viewer: Viewer, without: [Text]) -> Report {
+  claim if viewer.saved_revision(state) is some(saved) and may_exclude(saved.manifest, without) {
+    succeeds and result == report.report_on(saved.manifest, saved.id, without)
   } else {
     fails
   }
 
   revision = current_revision(state, viewer)
-  report.report_on(revision.manifest, revision.id)
+  validate_without(revision.manifest, without)
+  report.report_on(revision.manifest, revision.id, without)
+}
+
+const max_without = 20
+
+spec fn may_exclude(manifest: Manifest, without: [Text]) -> Bool {
+  without.size <= 20 and every name in without {
+    any driver in manifest.drivers { driver.name == name }
+  }
+}
+
+// An unlisted name may be a typo, which would ship the driver that was meant to stay out. The
+// refusal gives its position, since a message is logged.
+fn validate_without(manifest: Manifest, without: [Text]) {
+  if without.size > max_without {
+    fail error.with_field(error.bad_request("can have at most 20 values"), "without")
+  }
+
+  if without.find_where(name => not manifest.drivers.any(driver => driver.name == name))
+      is some(bad) {
+    fail error.with_field(
+      error.bad_request("value {bad + 1} has to name a listed driver"),
+      "without",
+    )
+  }
 }

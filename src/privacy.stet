@@ -10,17 +10,17 @@ import ./manifests
 import ./report { Report }
 import ./state { Revision, State }
 
-// Each GET that reads a manifest, with its team's id. Add a case for a new one.
-pub type Get = manifest(Text) | plan(Text) | plan_for_build
+// Each GET that reads a manifest, with its team's id and its query. Add a case for a new one.
+pub type Get = manifest(Text) | plan(Text, List<Text>) | plan_for_build(List<Text>)
 
 type Outcome = replied(Response) | planned(Report) | refused(error.Error)
 
 fn outcome_of(state: State, everyone: Members, caller: SignedIn<Text>, get: Get) -> Outcome {
   match get {
     :manifest(team) => Outcome.replied(manifests.manifest_reply(state, caller, team))
-    :plan(team) => Outcome.planned(manifests.plan_reply(state, caller, team))
-    :plan_for_build =>
-      Outcome.planned(manifests.current_plan(state, access.as_pipeline(everyone, caller)))
+    :plan(team, without) => Outcome.planned(manifests.plan_reply(state, caller, team, without))
+    :plan_for_build(without) =>
+      Outcome.planned(manifests.current_plan(state, access.as_pipeline(everyone, caller), without))
   } catch refusal {
     :refused(refusal)
   }
