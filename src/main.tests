@@ -756,6 +756,7 @@ test "a key gets its own team's plan and nothing else, until it's revoked" with 
 test "a pipeline gets the model's report on whatever manifest was saved" (
   sketches: [Sketch],
   wants: [Wants],
+  unwanted: [Few; 2],
   room: Small,
   block: Few,
 ) with scenarios {
@@ -766,9 +767,13 @@ test "a pipeline gets the model's report on whatever manifest was saved" (
     plain = model.valid_manifest(sketches, room, block)
     for manifest in [plain, model.valid_with_needs(sketches, wants, room, block)] {
       revision = ann.put("{team}/manifest", json.encode(manifest)).text_at("revision")
-      for reply in [pipeline.get("/plan"), ann.get("{team}/plan")] {
-        expect reply.text_at("revision") == revision
-        model.expect_right_report(reply.body, manifest)
+      for without in [model.names_at(unwanted, manifest), []] {
+        values = without.map(name => "without={name}")
+        query: Text = if without.is_empty() { "" } else { "?{values.join("&")}" }
+        for reply in [pipeline.get("/plan{query}"), ann.get("{team}/plan{query}")] {
+          expect reply.text_at("revision") == revision
+          model.expect_right_report(reply.body, manifest, without)
+        }
       }
     }
   })

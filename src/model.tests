@@ -94,14 +94,19 @@ fn worth(driver: Driver, manifest: Manifest) -> Int {
   }))
 }
 
-// A library is worth nothing, and is in a set only because another driver needs it.
-pub fn best_set(manifest: Manifest) -> List<Driver> {
+// A library is worth nothing, and is in a set only because another driver needs it. No set may have
+// a driver that's named in `without`.
+pub fn best_set(manifest: Manifest, without: [Text] = []) -> List<Driver> {
   var sets: List<List<Driver>> = [[]]
   for driver in manifest.drivers {
     if not is_library(driver) { sets += sets.map(set => set + [driver]) }
   }
 
-  shippable = sets.filter(set => can_ship(with_all_needed(set, manifest), manifest))
+  shippable = sets.filter(set => {
+    whole = with_all_needed(set, manifest)
+    can_ship(whole, manifest) and not whole.any(driver => without.has(driver.name))
+  })
+
   best = shippable.max_by(set => set.sum(driver => worth(driver, manifest)))
     else panic("the empty set ships")
   with_all_needed(best, manifest)
@@ -119,10 +124,15 @@ pub fn valid_with_needs(sketches: [Sketch], wants: [Wants], room: Small, block: 
   without_clashes(with_needs(valid_manifest(sketches, room, block), wants))
 }
 
+// Returns the names at those of the positions that the manifest has.
+pub fn names_at(positions: [Few], manifest: Manifest) -> List<Text> {
+  positions.filter_map(at => manifest.drivers.get(at).map(driver => "{driver.name}"))
+}
+
 // Checks each field of a report's JSON, and the order of its lists.
-pub fn expect_right_report(body: Str, manifest: Manifest) {
+pub fn expect_right_report(body: Str, manifest: Manifest, without: [Text] = []) {
   report = json.parse(body)
-  best = best_set(manifest)
+  best = best_set(manifest, without)
   used = space_for_all(best, manifest)
   expect report.at("partition_size").int() == manifest.partition_size
   expect report.at("block_size").int() == manifest.block_size
@@ -141,7 +151,7 @@ pub fn expect_right_report(body: Str, manifest: Manifest) {
       line = report.at("left_out").item(left_out_count)
       expect_names(line, driver, manifest)
       earlier = with_all_needed(ahead.filter(other => not is_library(other)), manifest)
-      expect_explains(line, driver, earlier, manifest)
+      expect_explains(line, driver, earlier, manifest, without)
       left_out_count += 1
     }
   }
@@ -164,17 +174,29 @@ fn expect_names(line: json.Node, driver: Driver, manifest: Manifest) {
 }
 
 // `earlier` has the drivers that were chosen before this one's turn.
-fn expect_explains(line: json.Node, driver: Driver, earlier: [Driver], manifest: Manifest) {
+fn expect_explains(
+  line: json.Node,
+  driver: Driver,
+  earlier: [Driver],
+  manifest: Manifest,
+  without: [Text],
+) {
   (reason, explanation) = (line.at("reason").text(), line.at("explanation").text())
-  if reason != "conflict" {
-    expect line.at("conflicts_with").opt_text() is none and line.at("through").opt_text() is none
-  }
+  expect reason == "conflict" or line.at("conflicts_with").opt_text() is none
+  expect reason is "conflict" | "needs_excluded" or line.at("through").opt_text() is none
 
   members = group(driver, manifest)
   barred = members.filter(member => earlier.any(other => are_rivals(member, other)))
-  if is_library(driver) {
+  excluded = members.filter(member => without.has(member.name))
+  if excluded.has(driver) {
+    expect reason == "excluded"
+    expect explanation == "This request asked to leave it out."
+  } else if is_library(driver) {
     expect reason == "not_needed"
     expect explanation == "It ships only if needed, and no chosen driver needs it."
+  } else if excluded.max_by(member => worth(member, manifest)) is some(member) {
+    expect reason == "needs_excluded" and line.at("through").text() == member.name
+    expect explanation == "It needs {member.name}, which this request asked to leave out."
   } else if space_for_all(members, manifest) > manifest.partition_size {
     needs = needs_phrase(driver, members, " with its dependencies", manifest)
     expect reason == "too_big"
