@@ -11,12 +11,14 @@ import re
 import subprocess
 import time
 import urllib.error
+import urllib.parse
 import urllib.request
 from concurrent.futures import ThreadPoolExecutor
 
 URL = os.environ["URL"].rstrip("/")
 MAX_DRIVERS, MAX_CONFLICTS, MAX_BODY = 10_000, 50_000, 1_150_000
 MAX_GROUP = 100
+MAX_WITHOUT = 20
 MAX_TEAMS = 50
 PASSWORD = "a long password"
 
@@ -260,7 +262,7 @@ def groups_by_name(manifest):
     return groups
 
 
-def check_turns(manifest, plan):
+def check_turns(manifest, plan, without=frozenset()):
     """Plays each turn as README.md describes it, and checks every line. Returns the reasons."""
     rounded, rivals = rounded_sizes(manifest), rivals_by_name(manifest)
     groups = groups_by_name(manifest)
@@ -269,12 +271,17 @@ def check_turns(manifest, plan):
     turn_of, barred, room = {}, set(), manifest["partition_size"]
     for driver in ranked:
         name, group = driver["name"], groups[driver["name"]]
+        if name in without:
+            assert left_out[name]["reason"] == "excluded", left_out[name]
+            continue
         if name in turn_of or driver.get("only_if_needed"):
             continue
         missing = [member for member in group if member not in turn_of]
         whole, rest = (sum(rounded[member] for member in part) for part in (group, missing))
         line = left_out.get(name)
-        if whole > manifest["partition_size"]:
+        if group & without:
+            assert line["reason"] == "needs_excluded" and line["through"] in group & without, line
+        elif whole > manifest["partition_size"]:
             assert line["reason"] == "too_big" and f"needs {whole:,} " in line["explanation"], line
         elif group & barred:
             member, rival = line.get("through", name), line["conflicts_with"]
@@ -338,6 +345,40 @@ def test_largest_groups():
         server.kill()
 
 
+def lengthen_names(drivers, names):
+    """Gives those drivers names that take the most room in a URL. Returns the new names."""
+    longest = {name: ("&" * at).ljust(200, "+") for at, name in enumerate(names)}
+    for driver in drivers:
+        driver["name"] = longest.get(driver["name"], driver["name"])
+        for field in driver.keys() & {"conflicts", "needs"}:
+            driver[field] = [longest.get(name, name) for name in driver[field]]
+    return set(longest.values())
+
+
+def test_largest_exclusions():
+    server = start(DATA="exclusions")
+    try:
+        token = sign_up("di")
+        team = add_team(token)
+        key = call(201, "POST", f"{team}/keys", {"label": "CI", "password": PASSWORD}, token)["key"]
+        for seconds, partition, drivers, reasons in [
+            (1, 40_000, kernel_drivers(), {"not_needed", "needs_excluded", "conflict", "outranked"}),
+            (1, 40_000, random_manifest(MAX_DRIVERS, 7, 4)["drivers"], {"too_big", "outranked"}),
+            (5, 5_000, shared_core(1, 0), {"needs_excluded"}),
+        ]:
+            # The last in the list take the longest to find.
+            without = lengthen_names(drivers, [driver["name"] for driver in drivers[-MAX_WITHOUT:]])
+            manifest = {"partition_size": partition, "block_size": 1, "drivers": drivers}
+            call(200, "PUT", f"{team}/manifest", manifest, token)
+
+            query = urllib.parse.urlencode({"without": sorted(without)}, doseq=True)
+            plan = within(seconds, 200, "GET", f"/plan?{query}", token=key)
+            assert check_turns(manifest, plan, without) >= reasons | {"excluded"}
+            assert within(seconds, 200, "GET", f"{team}/plan?{query}", token=token) == plan
+    finally:
+        server.kill()
+
+
 def test_room_for_others():
     """Accounts that save more JSON than the server has memory still leave room for the next."""
     small = {"DATA": "small", "STET_MEMORY": "128M"}
@@ -368,4 +409,5 @@ def test_room_for_others():
 
 test_largest_plans()
 test_largest_groups()
+test_largest_exclusions()
 test_room_for_others()
