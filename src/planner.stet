@@ -145,6 +145,7 @@ spec fn Plan.is_right_turn(self, at: Int, turn: Int) -> Bool {
   is_in_group(@drivers, turn, at)
     and @has(turn)
     and @outcomes[turn] == :chosen(turn)
+    and not @is_unwanted(at)
     and not @drivers[turn].is_only_if_needed()
     and (turn <= at or @drivers[at].is_only_if_needed())
     and every member in group_of(@drivers, turn) { @is_chosen_before(turn + 1, member) }
@@ -211,6 +212,11 @@ pub fn plan(manifest: Manifest, without: [Text] = []) -> Plan {
   // Each driver is chosen on the right turn, or given the right reason.
   claim every at in 0..result.drivers.size { result.has_right_outcome(at) }
 
+  // A driver that's named is never chosen, even for one that needs it.
+  claim every at, driver in result.drivers {
+    if without.has(driver.name) { not result.ships(at) }
+  }
+
   // A chosen driver ships with all that it needs.
   claim result.ships_whole_groups()
 
@@ -275,16 +281,19 @@ fn Plan.take_turn(edit self, turn: Int, group: [Int], edit conflicts: Conflicts)
 // Returns why the group of the driver whose turn it is can't be chosen, or none if it can.
 fn Plan.obstacle(self, turn: Int, group: [Int], conflicts: Conflicts) -> Reason? {
   proved require @is_ready_for(turn, group, conflicts) and not @drivers[turn].is_only_if_needed()
+  proved require not @is_unwanted(turn)
   claim if result is some(reason) { @is_right_reason(turn, reason) } else { @can_join(turn) }
 
   proof groups.has_members(@drivers, turn)
   proof space_adds_up(self, turn)
   prove every at in 0..@drivers.size { @ships(at) == @is_chosen_before(turn, at) }
   prove @free == @room_at(turn)
+  prove every at in 0..@drivers.size { @is_excluded(at) == @is_unwanted(at) }
   if group.first_where(member => @is_excluded(member)) is some(member) {
     return :needs_excluded(member)
   }
 
+  prove not @has_unwanted_member(turn)
   group_size = group.sum(member => @size_of(member))
   prove group_size == @group_size(turn)
   if group_size > @partition_size { return :too_big(group_size) }

@@ -53,6 +53,9 @@ pub fn report_on(manifest: Manifest, revision: Str, without: [Text] = []) -> Rep
     }
   }
 
+  // Nor does it have a driver that it asked to go without.
+  claim every name in without { not result.ships(name) }
+
   plan = planner.plan(manifest, without)
   report = report_of(plan, revision)
   proof adds_up(report, plan)

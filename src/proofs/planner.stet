@@ -3,6 +3,7 @@ part of planner
 
 spec fn Plan.has_same_drivers(self, other: Plan) -> Bool {
   identical(@drivers, other.drivers)
+    and identical(@without, other.without)
     and @partition_size == other.partition_size
     and @block_size == other.block_size
     and @outcomes.size == other.outcomes.size
@@ -16,11 +17,11 @@ spec fn Plan.is_tracked_by(self, conflicts: Conflicts) -> Bool {
     }
 }
 
-// A driver whose turn is still to come is left out for now.
+// A driver whose turn is still to come is left out for now. One that's excluded has none.
 spec fn Plan.is_right_so_far(self, turn: Int, at: Int) -> Bool {
   @has(at) and match @outcomes[at] {
     :chosen(earlier) => earlier < turn and @is_right_turn(at, earlier)
-    :left_out(reason) => if at < turn {
+    :left_out(reason) => if at < turn or @is_unwanted(at) {
       @is_right_reason(at, reason)
     } else {
       reason is :not_needed
@@ -64,6 +65,7 @@ spec fn Plan.space_with(self, turn: Int) -> Int {
 
 spec fn Plan.can_join(self, turn: Int) -> Bool {
   @space_with(turn) <= @partition_size
+    and not @has_unwanted_member(turn)
     and every member in group_of(@drivers, turn) { not @is_barred(turn, member) }
 }
 
@@ -105,6 +107,7 @@ proof fn keeps_reason(before: Plan, after: Plan, at: Int, reason: Reason) {
 
   claim after.is_right_reason(at, reason)
 
+  prove after.has_unwanted_member(at) == before.has_unwanted_member(at)
   prove after.group_size(at) == before.group_size(at)
   prove after.size_to_add(at) == before.size_to_add(at)
   prove after.room_at(at) == before.room_at(at)
@@ -143,7 +146,9 @@ proof fn stays_right_after_leaving_out(before: Plan, after: Plan, turn: Int, rea
   prove every at in 0..after.drivers.size { after.is_right_so_far(turn + 1, at) } by {
     match after.outcomes[at] {
       :chosen(earlier) => prove after.is_right_turn(at, earlier)
-      :left_out(given) => if at <= turn { keeps_reason(before, after, at, given) }
+      :left_out(given) => if at <= turn or after.is_unwanted(at) {
+        keeps_reason(before, after, at, given)
+      }
     }
   }
 }
@@ -172,7 +177,7 @@ proof fn stays_right_after_choosing(before: Plan, after: Plan, turn: Int) {
         }
 
         prove after.is_right_turn(at, turn)
-      } else if at < turn {
+      } else if at < turn or after.is_unwanted(at) {
         keeps_reason(before, after, at, reason)
       }
     }
@@ -181,7 +186,7 @@ proof fn stays_right_after_choosing(before: Plan, after: Plan, turn: Int) {
 
 proof fn could_not_add(made: Plan, at: Int) {
   require made.has(at), not made.can_join(at), is_ranked(made.drivers, made.block_size)
-  require made.is_right_before(made.drivers.size)
+  require made.is_right_before(made.drivers.size), not made.has_unwanted_member(at)
   claim not made.could_add(at, made.drivers[at].priority)
 
   priority = made.drivers[at].priority
@@ -197,7 +202,10 @@ proof fn is_finished(made: Plan) {
   claim every at in 0..made.drivers.size { made.has_right_outcome(at) }
   claim made.ships_whole_groups()
   claim every at, driver in made.drivers {
-    made.ships(at) or driver.is_only_if_needed() or not made.could_add(at, driver.priority)
+    made.ships(at)
+      or driver.is_only_if_needed()
+      or made.has_unwanted_member(at)
+      or not made.could_add(at, driver.priority)
   }
 
   prove every at in 0..made.drivers.size {
@@ -210,9 +218,14 @@ proof fn is_finished(made: Plan) {
   }
 
   prove every at, driver in made.drivers {
-    made.ships(at) or driver.is_only_if_needed() or not made.could_add(at, driver.priority)
+    made.ships(at)
+      or driver.is_only_if_needed()
+      or made.has_unwanted_member(at)
+      or not made.could_add(at, driver.priority)
   } by {
-    if made.outcomes[at] is :left_out(reason) and reason is not :not_needed {
+    if made.outcomes[at] is :left_out(reason)
+        and reason is not :not_needed
+        and not made.has_unwanted_member(at) {
       could_not_join(made, at, reason)
       could_not_add(made, at)
     }
