@@ -74,6 +74,8 @@ fn report_of(plan: Plan, revision: Str) -> Report {
     invariant chosen.size == chosen_before(plan, at).size
       and left_out.size == left_out_before(plan, at).size
     invariant every i in 0..chosen.size { chosen[i].describes(plan, chosen_before(plan, at)[i]) }
+
+    // The left-out lines keep step with their drivers, as the chosen ones do.
     invariant every i in 0..left_out.size {
       left_out[i].describes(plan, left_out_before(plan, at)[i])
     }

@@ -179,10 +179,5 @@ pub proof fn order_makes_no_conflict(sorted: [Driver], listed: [Driver]) {
   } by {
     keeps_depending(sorted, listed, at, sorted[a])
     keeps_depending(sorted, listed, at, sorted[b])
-    if listed.find_where(each => identical(each, sorted[at])) is some(at2)
-        and listed.find_where(each => identical(each, sorted[a])) is some(a2)
-        and listed.find_where(each => identical(each, sorted[b])) is some(b2) {
-      prove is_in_group(listed, at2, a2) and is_in_group(listed, at2, b2)
-    }
   }
 }

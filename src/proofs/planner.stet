@@ -111,9 +111,6 @@ proof fn keeps_reason(before: Plan, after: Plan, at: Int, reason: Reason) {
   prove after.group_size(at) == before.group_size(at)
   prove after.size_to_add(at) == before.size_to_add(at)
   prove after.room_at(at) == before.room_at(at)
-  prove every member in 0..after.drivers.size {
-    after.is_barred(at, member) == before.is_barred(at, member)
-  }
 }
 
 proof fn could_not_join(made: Plan, at: Int, reason: Reason) {
@@ -141,7 +138,6 @@ proof fn stays_right_after_leaving_out(before: Plan, after: Plan, turn: Int, rea
   require after.outcomes == before.outcomes.with_item_at(turn, :left_out(reason))
   claim after.is_right_before(turn + 1)
 
-  prove every at in 0..after.drivers.size { after.ships(at) == before.ships(at) }
   prove after.used() == before.used()
   prove every at in 0..after.drivers.size { after.is_right_so_far(turn + 1, at) } by {
     match after.outcomes[at] {

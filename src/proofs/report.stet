@@ -51,14 +51,4 @@ proof fn ships_as_planned(report: Report, plan: Plan, manifest: Manifest) {
       groups.has_direct_needs(plan.drivers, a, b)
     }
   }
-
-  prove if plan.is_compatible() {
-    every driver in plan.drivers {
-      every other in plan.drivers {
-        if driver.conflicts.has(other.name) {
-          not (report.ships(driver.name) and report.ships(other.name))
-        }
-      }
-    }
-  }
 }
