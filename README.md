@@ -13,14 +13,16 @@ A driver has a `name`, a `size` and a `priority`, and may have these:
 | `only_if_needed` | If true, it's a library that's useless alone |
 
 Drivers are ranked by priority, largest first, then by rounded size, smallest first, and then by
-name. They take turns in that order, except for one that's already chosen or is `only_if_needed`. On its
-turn a driver's whole group is chosen, if none of it conflicts with a chosen driver and those not yet
-chosen fit in the room that's left. One that's *brought in* on another's turn has that driver's name in
-`needed_by`. A driver that's left out gets the first of these:
+name. They take turns in that order, except for one that's already chosen, excluded or `only_if_needed`.
+On its turn a driver's whole group is chosen, if none of it is excluded or conflicts with a chosen driver,
+and those not yet chosen fit in the room that's left. One that's *brought in* on another's turn has that
+driver's name in `needed_by`. A driver that's left out gets the first of these:
 
 | `reason` | Meaning |
 |-|-|
+| `excluded` | This request named it in `without` |
 | `not_needed` | It's `only_if_needed`, and no chosen driver needs it |
+| `needs_excluded` | It needs the excluded driver in `through`, directly or through others |
 | `too_big` | Its group is larger than the whole partition |
 | `conflict` | It can't ship with the driver in `conflicts_with`, which was chosen before its turn. If it has no such conflict itself, `through` names the driver that it needs that does |
 | `outranked` | The part of its group that wasn't yet chosen is larger than the room that was left at its turn |
@@ -79,6 +81,16 @@ Save a manifest, and ask as a pipeline would:
    "explanation": "It needs 8,192 bytes, and the drivers that rank ahead of it leave 4,096."}]}
 ```
 
+## Leaving a driver out of one build
+
+Either plan route takes up to 20 values of `without`, each a listed driver's exact name, percent-encoded:
+
+    curl '127.0.0.1:8080/plan?without=wifi&without=audio' -H 'Authorization: Bearer KEY'
+
+Those drivers are *excluded* from that one plan, so others can have their room, and their rivals can
+ship. **Any driver that needs one of them is left out too.** Nothing is saved, and `revision` is still
+the manifest's. A name that isn't listed gets 400.
+
 ## Routes
 
 | Route | Who | What it does |
@@ -91,30 +103,32 @@ Save a manifest, and ask as a pipeline would:
 | `GET /teams?from=&limit=` | Anyone logged in | Lists their teams. Pass `next` as `from` for more |
 | `GET /teams/:team` | The team's people | Shows its owner and engineers |
 | `GET`, `PUT /teams/:team/manifest` | The team's people | Reads or replaces it. Send its ETag as If-Match to get 412 if someone else has edited it |
-| `GET /teams/:team/plan` | The team's people | Shows the plan |
+| `GET /teams/:team/plan?without=` | The team's people | Shows the plan |
 | `POST /teams/:team/engineers` `{email}` | Its owner | Adds an engineer, and mails a link if they have no password |
 | `DELETE /teams/:team/engineers/:email` | Its owner, or that engineer | Removes them |
 | `POST /teams/:team/keys` `{label, password}` | Its owner | Makes a `key`, which is shown just this once |
 | `GET /teams/:team/keys`, `DELETE /teams/:team/keys/:id` | Its owner | Lists or revokes keys |
-| `GET /plan` | A team's key | Shows that team's plan. A key can do nothing else |
+| `GET /plan?without=` | A team's key | Shows that team's plan. A key can do nothing else |
 | `GET /healthz` | Anyone | Says that the server is up |
 
 An error is `{"error": code, "message": text}`, with a `field` if one is at fault. NOTES.md has the limits.
 
 ## What's proved, and what's only tested
 
-**Proved of the planner, for every manifest:**
+**Proved of the planner, for every manifest and any names in `without`:**
 - A rounded size is the smallest multiple of the block size that's at least the driver's size.
 - The chosen drivers' rounded sizes never add up to more than the partition.
 - No two chosen drivers conflict, so long as no group has a conflict inside it. A saved manifest's never does.
 - A chosen driver's whole group is chosen.
+- An excluded driver is never chosen, even for one that needs it.
 - Every driver has exactly one outcome, and they're in the order of rank above, ties included.
 - A driver is chosen on the first turn that succeeds for a group that has it. That's never the turn of
   one that's `only_if_needed`, so a library ships only for a chosen driver that isn't one.
 - A driver that's left out gets the first reason in the table that's true of it, with the exact figures.
   A conflict names a rival that was chosen before its turn, and its own conflict comes first.
-- A driver that's left out, unless it's `only_if_needed`, couldn't be added with its group even if every
-  lower-priority driver were taken out. One that was brought in counts at its bringer's priority.
+- A driver that's left out, unless it's `only_if_needed` or its group has an excluded driver, couldn't be
+  added with its group even if every lower-priority driver were taken out. One that was brought in counts
+  at its bringer's priority.
 
 **Proved of the reply that has a plan:**
 - It's that plan line for line and in that order, with each name, priority, size, `needed_by`, reason,
@@ -122,10 +136,13 @@ An error is `{"error": code, "message": text}`, with a `field` if one is at faul
   rest of the partition.
 - For a valid manifest, `chosen` never has two names of which one declares a conflict with the other,
   and it has every name that one of its drivers needs.
+- `chosen` never has a name that's in `without`.
 - Its JSON reads back as the same reply.
 - Both plan routes' handlers return this reply for the saved manifest and revision of the right team,
-  which is the one in the path, or the key's. That what's saved is what was sent, and the JSON's field
-  names, are only tested.
+  which is the one in the path, or the key's, and for that request's own `without`. That what's saved is
+  what was sent, how the query is decoded, and the JSON's field names, are only tested.
+- There's no plan if `without` has an unlisted name or more than 20 values, and any other `without`
+  passes that check. That the refusal is a 400 with that field is only tested.
 
 **Proved of every route,** trusting the library's sign-in, store and keys:
 - Only a team's owner changes who is in it, except that an engineer may leave.
@@ -158,6 +175,9 @@ names and numbers, and those that answer 429.
   the plan, and a revoked one gets nothing.
 - Which field and drivers a refusal of a manifest names, If-Match, and what survives a crash.
 - Which rival or needed driver is named when several would do.
+- The order of the names in `without`, and repeats, make no difference. One request's `without` leaves
+  the manifest and other requests' replies as they were, even at the same time. The compiler also checks
+  that the plan routes save nothing.
 - A manifest with no `needs` or `only_if_needed` reads back without them.
 - 6,000 drivers in groups of up to 40 are saved or planned in under a second, and the costliest manifests
   that we could think of in under five.
