@@ -128,39 +128,44 @@ An error is `{"error": code, "message": text}`, with a `field` if one is at faul
   A conflict names a rival that was chosen before its turn, and its own conflict comes first.
 - A driver that's left out, unless it's `only_if_needed` or its group has an excluded driver, couldn't be
   added with its group even if every lower-priority driver were taken out. One that was brought in counts
-  at its bringer's priority.
+  at the priority of the driver that brought it.
 
 **Proved of the reply that has a plan:**
-- It's that plan line for line and in that order, with each name, priority, size, `needed_by`, reason,
-  `conflicts_with`, `through` and explanation. `used` is the sum of the chosen lines, and `free` is the
-  rest of the partition.
+- It has the planner's answer for every driver, in order, with each name, priority, size, `needed_by`,
+  reason, `conflicts_with`, `through` and explanation. `used` is the sum of the chosen lines, and `free`
+  is the rest of the partition.
 - For a valid manifest, `chosen` never has two names of which one declares a conflict with the other,
   and it has every name that one of its drivers needs.
 - `chosen` never has a name that's in `without`.
-- Its JSON reads back as the same reply.
-- Both plan routes' handlers return this reply for the saved manifest and revision of the right team,
-  which is the one in the path, or the key's, and for that request's own `without`. That what's saved is
-  what was sent, how the query is decoded, and the JSON's field names, are only tested.
+- Its JSON reads back as the same reply. The JSON's field names are only tested.
+- A plan from either route is for the right team, which is the one in the path or the key's. It's made
+  from that team's manifest and that request's own `without`, and has that manifest's revision. Saving
+  exactly what was sent, and decoding the query, are only tested.
 - There's no plan if `without` has an unlisted name or more than 20 values, and any other `without`
   passes that check. That the refusal is a 400 with that field is only tested.
 
 **Proved of every route,** trusting the library's sign-in, store and keys:
 - Only a team's owner changes who is in it, except that an engineer may leave.
 - Only a team's people change its manifest.
-- Only a valid manifest is saved: it repeats no name, each conflict and need names another of its
-  drivers, no group has a conflict inside it, it's within the limits on drivers, conflicts, needs and
-  groups, and its JSON is small enough to be sent back. The check accepts every manifest that's like that.
-- A team's keys are made, listed or revoked only after that request has found that its caller owns the team.
+- Only a valid manifest is saved, and every valid one passes the check. It's valid if it repeats no name,
+  each conflict and need names another of its drivers, no group has a conflict inside it, and it's within
+  the limits on drivers, conflicts, needs, groups and the size of its JSON. That the last limit is 1.15 MB,
+  and that whatever was saved can be sent back, are only tested.
+- Only a team's owner makes, lists or revokes its keys.
 
-The first three are checked on each change too. A server that refused everyone would keep all four, so
-that the right people get through is tested.
+The first three are also checked each time that something is saved.
 
 **Proved of who sees a manifest:**
-- The access checks open a team's rows for its people and its keys, and for nobody else. The compiler
-  checks that the only other code to open a manifest is the store's check of one that's being saved.
-- Whether a team has a manifest, and what's in it, make no difference to what the manifest's GET or
-  either plan route tells an outsider, even in a refusal. This trusts those handlers to pass on the
-  real caller. For other routes it's only tested.
+- The access checks open a team's manifest for its people and its keys, and for nobody else. The only
+  other code that can open one is the check of a manifest that's being saved.
+- Nothing in a reply to an outsider, even a refusal, shows whether a team has a manifest or what's in it.
+  That's proved of the code that makes the replies for the manifest's GET and both plan routes. It's only
+  tested that those routes pass on the real caller and add nothing, and that other routes give nothing away.
+
+**The proofs about routes share two gaps,** which tests cover:
+- They don't say that a request reads the latest data. So it's only tested that a plan follows the latest
+  manifest, and that a removed engineer or a revoked key can read nothing more.
+- They don't say that a route lets the right people through, since refusing everyone would break no rule.
 
 **Checked at run time,** and tested: the limits on teams, engineers and keys, on a request's bytes, on
 names and numbers, and those that answer 429.
@@ -171,8 +176,9 @@ names and numbers, and those that answer 429.
 - Addresses: one that's accepted can be mailed, the spellings of one account are all at one domain, and
   the spelling that a team shows is that engineer's own.
 - Mailed links: who gets one, how long it lasts, that it works once and that a newer one ends it.
-- A reset ends sessions but not keys. Making a key takes the owner's password, a key gets nothing but
-  the plan, and a revoked one gets nothing.
+- A reset ends sessions but not keys. Making a key takes the owner's password, and a key gets nothing
+  but the plan.
+- Only a team's people see its name and who is in it.
 - Which field and drivers a refusal of a manifest names, If-Match, and what survives a crash.
 - Which rival or needed driver is named when several would do.
 - The order of the names in `without`, and repeats, make no difference. One request's `without` leaves
