@@ -1,11 +1,7 @@
 # Notes
 
 ## Open questions
-- **What should happen to a driver that needs one that's named in `without`?** The ticket doesn't say. It
-  can't ship without it (rule 8), and can't bring it in (rule 9). So for now it's left out too, however
-  high its priority, with a reason of its own, `needs_excluded`. Rule 3 therefore excepts it, though the
-  ticket excepts only the driver that's named. The other choice is to refuse such a request with 400
-  until it names those drivers too, but there may be more than 20 of them.
+None.
 
 ## Rules that must always hold
 1. The chosen drivers fit, those that were brought in included: their sizes, each rounded up to whole
@@ -13,8 +9,8 @@
 2. No two chosen drivers conflict, whichever of them declared it, and however they were chosen.
 3. A driver that's left out, unless it's `only_if_needed`, couldn't be added with its group even if every
    lower-priority driver were taken out. One that was brought in counts at the priority of the driver
-   that brought it. The rule doesn't apply if its group has a driver that the request excluded. This is
-   how SPEC.md's last rule now reads.
+   that brought it. The rule excepts a driver that the request excluded, and one that needs such a
+   driver. This is how SPEC.md's last rule now reads.
 4. Every driver is either chosen or left out with a reason, and the reason is true.
 5. Only a team's own people and keys see its drivers, and only its people change them.
 6. Only a team's owner lets people in or makes keys. Someone who was removed, or a key that was
@@ -31,6 +27,8 @@
 - Of two drivers with the same priority, the smaller rounded size goes first, and then the name. The
   planner doesn't search among tied drivers: if two conflict, the first wins, even if the other would
   have let more drivers in. A team that cares should give them different priorities.
+- Tied drivers rank by their own rounded size, and not their group's, so a small one with large needs
+  can keep out several others.
 - A team has one partition, with one list of drivers. Someone who builds several images makes a team
   for each.
 - Anyone who can read mail at their address may sign up and make teams. Nothing limits the total that's
@@ -54,6 +52,7 @@
 - If several chosen drivers keep one out, `conflicts_with` names just one of them, which needn't be
   the highest. If several of the drivers that it needs have a conflict, `through` names the one that
   ranks first. So it does if several of them are excluded.
+- A driver that needs an excluded one is left out as `needs_excluded`, however high its priority.
 - An excluded driver brings nothing in. What it needs still has its own turn, or is `not_needed`.
 - `without` gets 400 if a value isn't exactly a listed driver's name, or there are more than 20, counting
   repeats. The 404 for someone else's team or for no manifest comes first, unless a value can't be decoded.
@@ -80,6 +79,7 @@
   sends a new link, and the person is still in their teams.
 - A reset ends the person's sessions, but not their teams' keys, so builds keep running. After a
   stolen password, the owner should check the lists of keys and of engineers.
+- A person has at most 20 sessions. A further login ends the one that was used least recently.
 - A read that began before a logout or a reset may still finish, up to about three seconds later.
 - Once someone has left or been removed from any team, a repeat of any earlier write of theirs, with
   its idempotency key, gets 409 `already_done` and isn't done again.

@@ -162,6 +162,20 @@ test "asking again sends nothing for ten minutes, and then a link that ends the 
   })
 }
 
+test "a 21st login ends the session that was used least recently" with scenarios {
+  with_server(() => {
+    var sessions: List<TestClient> = [sign_up("ann")]
+    for _ in 1..20 { sessions.push(log_in("ann")) }
+    wait(1h)
+    expect sessions[0].get("/teams").status() == 200
+
+    sessions.push(log_in("ann"))
+    for at, session in sessions {
+      expect session.get("/teams").status() == if at == 1 { 401 } else { 200 }
+    }
+  })
+}
+
 fn submit_form(code: Str, password: Str) -> Reply {
   anonymous().post("/choose-password", "code={code}&password={password.percent_encode()}", :form)
 }

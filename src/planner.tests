@@ -97,6 +97,14 @@ test "the first of tied drivers is chosen even if it keeps out two of its own pr
   expect outcome(9, 1, drivers) == "a, b conflicts with a, c conflicts with a"
 }
 
+// NOTES.md has this rule.
+test "tied drivers rank by their own size, so a small one with a large need keeps out several" {
+  gpu = needing(new_driver("gpu", 10, 5), ["firmware"])
+  firmware = library(new_driver("firmware", 80, 1))
+  expect outcome(100, 10, [new_driver("a", 20, 5), new_driver("b", 20, 5), gpu, firmware])
+    == "gpu, firmware for gpu, a found 10 free, b found 10 free"
+}
+
 // Plans from before there were needs named these rivals.
 test "of several rivals, it names the last to declare the conflict, or else the first it lists" {
   (a, b, c) = (new_driver("a", 1, 4), new_driver("b", 1, 3), new_driver("c", 1, 2))
