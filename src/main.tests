@@ -874,9 +874,6 @@ test "one request's `without` changes nothing for the others, at the same time o
     expect asker.get("").body == alone[0].body
     expect ann.get("{team}/manifest").body == five_drivers
     expect ann.get("{team}/manifest").header("etag") == `"` + revision + `"`
-
-    // Other parameters are ignored, as they always were.
-    expect asker.get("?build=1&build=%zz").body == alone[0].body
   })
 }
 
@@ -907,6 +904,57 @@ test "`without` takes at most 20 values, each the exact name of a listed driver"
     expect asker.get("?without=led&without=audiio").text_at("message")
       == "without: value 2 has to name a listed driver"
     expect since.places_reached("audiio").is_empty()
+  })
+}
+
+const three_drivers = `{"partition_size":100,"block_size":10,"drivers":[`
+  + `{"name":"wifi","size":41,"priority":9},{"name":"audio","size":40,"priority":5},`
+  + `{"name":"led","size":20,"priority":1}]}`
+
+test "a plan is refused if its query has any parameter but `without`" with scenarios {
+  with_server(() => {
+    (ann, bo) = (sign_up("ann"), sign_up("bo"))
+    team = add_team(ann)
+    expect ann.put("{team}/manifest", three_drivers).status() == 200
+    asker = each_asker(ann, team)
+    for query in [
+      "?without[]=audio",
+      "?without%5B%5D=audio",
+      "?without[0]=audio",
+      "?Without=audio",
+      "?witout=audio",
+      "?audio",
+      "?=audio",
+      "?=",
+      "?%ff=1",
+      "?build=1",
+      "?build=1&build=%zz",
+      "??without=audio",
+      "?without=audio&exclude=wifi",
+    ] {
+      refusal = asker.get(query)
+      expect refusal.status() == 400 and refusal.text_at("field") == "without"
+      expect refusal.text_at("message") == "without: is the only parameter"
+
+      (hidden, missing) = (bo.get("{team}/plan{query}"), bo.get("/teams/none/plan{query}"))
+      expect hidden.status() == missing.status() and hidden.body == missing.body
+    }
+  })
+}
+
+test "an empty query or a stray & still gets a plan, and other routes ignore other parameters"
+    with scenarios {
+  with_server(() => {
+    asker = asker_for(three_drivers)
+    for query in ["", "?", "?&"] {
+      expect outline(asker.get(query)) == "wifi, audio use 90; led outranked"
+    }
+
+    for query in ["?without=audio", "?without=audio&", "?with%6Fut=audio"] {
+      expect outline(asker.get(query)) == "wifi, led use 70; audio excluded"
+    }
+
+    expect log_in("ann").get("/teams?limit=1&x=1").status() == 200
   })
 }
 
