@@ -5,6 +5,7 @@ import cores
 import settings
 import smtp
 import system
+import url
 import server/api_keys
 import server/auth
 import server/config
@@ -20,6 +21,7 @@ import ./keys
 import ./manifests
 import ./password_page
 import ./privacy
+import ./report
 import ./state { database }
 import ./teams
 
@@ -61,6 +63,13 @@ claim before api_keys.revoke(tx, owner) inside http.run_route {
 
 claim never uses api_keys.add except [api_keys.create]
 claim never uses api_keys.revoke_team_keys
+
+// No route makes a plan for a request whose query has a parameter other than `without`.
+claim before report.report_on(_, _, _) inside http.run_route {
+  any http.Request.target(_) returned target {
+    every parameter in url.params_of(target.cut('?').1 else "") { parameter.name == "without" }
+  }
+}
 
 fn add_routes(edit router: http.Router<Text>, mail_settings: MailSettings) {
   accounts.add_routes(edit router, mail_settings)

@@ -942,6 +942,43 @@ test "a plan is refused if its query has any parameter but `without`" with scena
   })
 }
 
+// The ways to write one part of a query, and the driver that each asks to leave out.
+table QueryPart | written: Str        | excludes: Str {
+  stray         | ""                  | ""
+  plain         | "without=audio"     | "audio"
+  encoded       | "%77ith%6fut=%6Ced" | "led"
+  last_encoded  | "withou%74=wifi"    | "wifi"
+}
+
+test "a plan leaves out what each parameter names, and one more of any other name is refused" (
+  parts: [QueryPart; 3],
+  prefix: [u8],
+  suffix: [u8],
+  has_value: Bool,
+) with scenarios {
+  with_server(() => {
+    asker = asker_for(three_drivers)
+    written = parts.map(part => "{part.written}")
+    plan = asker.get("?{written.join("&")}")
+    without = parts.filter(part => part is not :stray).map(part => "{part.excludes}")
+    model.expect_right_report(plan.body, json.decode<Manifest>(three_drivers), without)
+
+    for name in [
+      concat([prefix, "without"]),
+      concat(["without", suffix]),
+      concat([prefix, suffix]),
+    ] {
+      if name == "without".bytes or (name.is_empty() and not has_value) { continue }
+      for at in 0..=written.size {
+        var all = copy written
+        all.insert(at, name.percent_encode() + if has_value { "=audio" } else { "" })
+        refusal = asker.get("?{all.join("&")}")
+        expect refusal.status() == 400 and refusal.text_at("field") == "without"
+      }
+    }
+  })
+}
+
 test "an empty query or a stray & still gets a plan, and other routes ignore other parameters"
     with scenarios {
   with_server(() => {
