@@ -21,6 +21,7 @@ None.
 9. A driver that's named in `without` is never among that plan's chosen drivers, however well it would
    fit, and whichever drivers need it.
 10. One request's `without` never changes the manifest, or the answer to any other request.
+11. A request for a plan never gets one while a parameter in its query is ignored.
 
 ## Other rules
 - A larger number is a higher priority.
@@ -56,8 +57,9 @@ None.
 - An excluded driver brings nothing in. What it needs still has its own turn, or is `not_needed`.
 - `without` gets 400 if a value isn't exactly a listed driver's name, or there are more than 20, counting
   repeats. The 404 for someone else's team or for no manifest comes first, unless a value can't be decoded.
-- In `without`, a + is a space and a comma is part of the name. Any other query parameter is ignored,
-  even a misspelling of `without`.
+- In `without`, a + is a space and a comma is part of the name.
+- On a plan route, a parameter whose decoded name isn't exactly `without` gets 400 with the field
+  `without`, ahead of any 404. An empty query or a stray & is fine. Other routes ignore what they don't know.
 - A team with no manifest has no plan: it gets 404 `no_manifest`, so a build fails rather than ship
   with no drivers. Only the latest manifest is kept.
 - Someone else's team gets 404, as if it didn't exist.

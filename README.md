@@ -89,7 +89,7 @@ Either plan route takes up to 20 values of `without`, each a listed driver's exa
 
 Those drivers are *excluded* from that one plan, so others can have their room, and their rivals can
 ship. **Any driver that needs one of them is left out too.** Nothing is saved, and `revision` is still
-the manifest's. A name that isn't listed gets 400.
+the manifest's. A name that isn't listed gets 400, and so does any other parameter, such as `without[]`.
 
 ## Routes
 
@@ -143,6 +143,8 @@ An error is `{"error": code, "message": text}`, with a `field` if one is at faul
   exactly what was sent, and decoding the query, are only tested.
 - There's no plan if `without` has an unlisted name or more than 20 values, and any other `without`
   passes that check. That the refusal is a 400 with that field is only tested.
+- No route makes a plan if the query has a parameter whose decoded name isn't `without`. That such a
+  request gets 400, and that each `without` in the query reaches the planner, are only tested.
 
 **Proved of every route,** trusting the library's sign-in, store and keys:
 - Only a team's owner changes who is in it, except that an engineer may leave.

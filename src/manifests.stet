@@ -2,6 +2,7 @@
 // sees half of an edit.
 import error
 import json { Json }
+import url
 import server/api_keys
 import server/http { Request, Response, SignedIn }
 import server/private_rows { Private }
@@ -77,6 +78,14 @@ fn name_rivals(_: Request, failure: error.Error) -> Response {
 // `without` names the drivers to leave out of this one plan.
 data PlanQuery is http.Query { without: List<Text> = [] }
 
+// A `PlanQuery` skips any other parameter, so a misspelled `without` would ship the driver.
+fn refuse_other_parameters(request: Request) {
+  query = request.target().cut('?').1 else ""
+  if url.parse_query(query).any(parameter => parameter.name != "without") {
+    fail error.with_field(error.bad_request("is the only parameter"), "without")
+  }
+}
+
 fn show_plan(caller: SignedIn<Text>, request: Request, team: Str, query: PlanQuery) -> Report {
   claim if succeeds {
     any current_plan(_, viewer, without) returned made {
@@ -84,6 +93,7 @@ fn show_plan(caller: SignedIn<Text>, request: Request, team: Str, query: PlanQue
     }
   }
 
+  refuse_other_parameters(request)
   database.read(request, state => plan_reply(state, caller, team, query.without))
 }
 
@@ -103,6 +113,7 @@ fn plan_for_build(caller: SignedIn<Text>, request: Request, query: PlanQuery) ->
   }
 
   pipeline = access.as_pipeline(database.members(), caller)
+  refuse_other_parameters(request)
   database.read(request, state => current_plan(state, pipeline, query.without))
 }
 
