@@ -2,6 +2,7 @@
 import json
 import tasks
 import server/access_test { Customer }
+import server/password_reset
 import server/request_search
 import server/scenarios {
   Reply, TestClient, anonymous, as_user, becomes_true, checkpoint, consistently,
@@ -9,6 +10,7 @@ import server/scenarios {
   set_peer, start, wait,
 }
 import server/two_worlds
+import server/verbs { Verbs }
 import ./letters { folding_pairs }
 import ./manifest { Manifest }
 import ./model { Few, Sketch, Small, Wants }
@@ -593,12 +595,59 @@ fn remove_as_shown(owner: TestClient, team: Str, at: Int) -> Reply {
   owner.delete("{team}/engineers/{shown.percent_encode()}")
 }
 
+// Earlier builds took more addresses, and their accounts are still in the data. To make those, this
+// server has a further route, which invites an address without checking it.
+fn serve_with_unchecked_route() {
+  mail_options = read_mail_settings()
+  options = saved_state.Options { members: members.Options { names: :confirmed_emails } }
+  with saved_state.Store = saved_state_disk.open(database, options), mail.Transport = open_relay() {
+    http.serve("127.0.0.1", 8090, http.Config {}, sign_in, http.coded_errors, router => {
+      add_routes(edit router, mail_options)
+      router.write("POST /teams/:team/unchecked", add_unchecked)
+    }, store: database.upkeep())
+  }
+}
+
+data Unchecked is json.Json { email: Text }
+
+fn add_unchecked(
+  caller: http.SignedIn<Text>,
+  request: http.Request,
+  team: Str,
+  new: Unchecked,
+) -> http.Response {
+  database.write(request, caller, (state, tx) => {
+    member = tx.members.by_name(new.email)
+      else password_reset.invite(edit tx, new.email, members.allowed_by_app(), database)
+    state.add_engineer(team, member.id)
+    http.empty(204)
+  })
+}
+
+fn with_earlier_accounts(scene: fn()) {
+  scenarios.run(() => {
+    serve_with_unchecked_route() catch _ { return 1 }
+    0
+  }, settings: mail_settings(), scene)
+}
+
+fn invite_unchecked(owner: TestClient, team: Str, email: Str) {
+  expect owner.post("{team}/unchecked", addressee(email)).status() == 204
+}
+
+// Invites this address as an earlier build would, and has its holder set a password.
+fn add_earlier_engineer(owner: TestClient, team: Str, email: Str) -> TestClient {
+  code = code_mailed_to(email, () => invite_unchecked(owner, team, email))
+  expect set_password(code, "an old password").status() == 204
+  as_user("earlier").with_login(try_login_at(email, "an old password"))
+}
+
 test "an engineer whose address has a long s isn't mistaken for one with an s" with scenarios {
-  with_server(() => {
+  with_earlier_accounts(() => {
     ann = sign_up("ann")
     team = add_team(ann)
     (sam, _) = add_engineer(ann, team, "sam")
-    (eve, _) = add_engineer(ann, team, "ſam")
+    eve = add_earlier_engineer(ann, team, "ſam@example.com")
     expect remove_as_shown(ann, team, 1).status() == 204
     expect eve.get(team).status() == 404 and sam.get(team).status() == 200
   })
@@ -606,14 +655,14 @@ test "an engineer whose address has a long s isn't mistaken for one with an s" w
 
 test "whatever its letters, an engineer's address is shown in one spelling, which removes them"
     with scenarios {
-  with_server(() => {
+  with_earlier_accounts(() => {
     ann = sign_up("ann")
     team = add_team(ann)
     for pairs in folding_pairs().chunks(16) {
       typed = pairs.map(pair => "{pair.0}").join("")
       folded = pairs.map(pair => "{pair.1}").join("")
-      _ = invite(ann, team, typed)
-      _ = invite(ann, team, folded)
+      invite_unchecked(ann, team, "{typed}@example.com")
+      invite_unchecked(ann, team, "{folded}@example.com")
       listed = ann.get(team)
       count = listed.int_at("engineers.size")
       if count == 1 {
