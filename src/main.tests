@@ -679,6 +679,45 @@ test "whatever its letters, an engineer's address is shown in one spelling, whic
   })
 }
 
+test "an invitation doesn't let in someone whose mailbox is spelled alike" with scenarios {
+  with_earlier_accounts(() => {
+    (ann, bo) = (sign_up("ann"), sign_up("bo"))
+    eve = add_earlier_engineer(bo, add_team(bo), "νικοσ@example.gr")
+    team = add_team(ann)
+    _ = ann.post("{team}/engineers", addressee("νικος@example.gr"))
+    expect eve.get(team).status() == 404
+  })
+}
+
+test "a sign-up or an invitation is refused unless its address is ASCII before the @"
+    with scenarios {
+  with_server(() => {
+    ann = sign_up("ann")
+    team = add_team(ann)
+    (client, path, accepted) = each((anonymous(), "/signup", 202), (ann, "{team}/engineers", 204))
+    since = checkpoint()
+    for email in [
+      "νικοσ@example.gr", "νικος@example.gr", "ΝΙΚΟΣ@example.gr", "zoë@example.com",
+      "ſam@example.com", "bo@σας.gr",
+    ] {
+      refusal = client.post(path, addressee(email))
+      expect refusal.status() == 400 and refusal.text_at("field") == "email"
+    }
+
+    expect consistently(20s, () => since.outgoing_calls("MAIL").is_empty())
+    expect ann.get(team).int_at("engineers.size") == 0
+
+    for (email, recipient) in [
+      ("bo@müller.de", "bo@xn--mller-kva.de"),
+      ("Cy@Example.COM", "Cy@Example.COM"),
+    ] {
+      _ = code_mailed_to(recipient, () => {
+        expect client.post(path, addressee(email)).status() == accepted
+      })
+    }
+  })
+}
+
 // σας.gr and σασ.gr are two domains, xn--mxa8ab.gr and xn--mxa9ab.gr, though they differ only as a
 // letter's two lower cases.
 test "an invitation doesn't let in someone at another domain that's spelled alike" with scenarios {
