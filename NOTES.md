@@ -22,6 +22,9 @@ None.
    fit, and whichever drivers need it.
 10. One request's `without` never changes the manifest, or the answer to any other request.
 11. A request for a plan never gets one while a parameter in its query is ignored.
+12. An invitation lets in only someone who can read mail at the address that the owner gave, the case of
+    its ASCII letters aside.
+13. No reply says whether an address has an account, even when the disk is slow or full.
 
 ## Other rules
 - A larger number is a higher priority.
@@ -72,9 +75,10 @@ None.
 - An address is refused if mail can't be sent to it, as when it has a % or a !.
 - An address is refused if ignoring case would change its domain, as it does for a final ς. Its
   ASCII form, which begins with xn--, is accepted, and is a separate account from any other form.
-- No reply says whether an address has an account. Signing up with one that has a password sends nothing.
-- A reply's timing needn't hide that entirely. Each sign-up, reset and invitation waits for the disk once,
-  whatever the address, but making an account takes about 0.1 ms longer, which many tries could show.
+- Signing up with an address that has a password sends nothing.
+- A reply's timing needn't entirely hide who has an account. Each sign-up, reset and invitation waits for
+  the disk once, whatever the address, but making an account takes about 0.1 ms longer, which many tries
+  could show.
 - A first link lasts a week, and a reset link an hour. A newer link ends the older one. Asking again
   in the same way within ten minutes sends nothing.
 - Once a first link has expired, asking for a reset sends nothing. Signing up, or being invited again,

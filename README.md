@@ -81,6 +81,14 @@ Save a manifest, and ask as a pipeline would:
    "explanation": "It needs 8,192 bytes, and the drivers that rank ahead of it leave 4,096."}]}
 ```
 
+## Inviting people
+
+**An address can have only ASCII before its @.** Signing up or inviting any other gets 400 with the field
+`email`, whether or not it has an account. The domain may be in any script, as in `bo@müller.de`. Someone
+who got such an account from an earlier build can still log in, ask for a reset, use their teams, leave
+and be removed. If one is among your engineers, check that it's spelled exactly as you meant, since
+those builds took ς and σ, for example, for one letter.
+
 ## Leaving a driver out of one build
 
 Either plan route takes up to 20 values of `without`, each a listed driver's exact name, percent-encoded:
@@ -175,8 +183,8 @@ names and numbers, and those that answer 429.
 **Only tested:**
 - No reply says whether an address has an account. Whole replies are compared with and without one,
   and so are statuses and waits when the disk is slow or full.
-- Addresses: one that's accepted can be mailed, the spellings of one account are all at one domain, and
-  the spelling that a team shows is that engineer's own.
+- Addresses: one that's accepted can be mailed, the spellings of one account are all at one domain, those
+  that can be invited are one mailbox, and the spelling that a team shows is that engineer's own.
 - Mailed links: who gets one, how long it lasts, that it works once and that a newer one ends it.
 - A reset ends sessions but not keys. Making a key takes the owner's password, and a key gets nothing
   but the plan.

@@ -58,7 +58,7 @@ Reminders is jobs.Queue { name = "reminders" }
 //
 // This saves a job for every address, even one that gets no mail. Otherwise a quick reply, or one
 // that succeeded on a full disk, would show that it has an account.
-pub fn find_or_invite(edit state: State, edit tx: Tx, email: Str) -> Text {
+pub fn find_or_invite(edit state: State, edit tx: Tx, email: NewEmail) -> Text {
   member = tx.members.by_name(email) else return invite(edit state, edit tx, email)
   Reminders {}.add(edit tx, member.id, member.id)
   member.id
@@ -82,10 +82,15 @@ fn invite(edit state: State, edit tx: Tx, email: Str) -> Text {
 type SignUps {}
 SignUps is http.Limit { rate = rate.Rate { name: "sign_ups", n: 60, per: 1h } }
 
-pub type Email = Text
+// An address that may have an account.
+type Email = Text
   where account.is_email(it), "has to be an email address",
     smtp.Address.parse_international(it) is not none, "isn't an address that mail can be sent to",
     has_unambiguous_domain(it), "has to have its domain in ASCII, as in xn--mxa8ab.gr"
+
+// An address that may sign up or be invited. Beyond ASCII, nothing says which mailboxes a host
+// keeps apart, and a relay may not take them. Some accounts are older than this rule.
+pub type NewEmail = Email where it.cut('@').0.is_ascii(), "can have only ASCII before its @"
 
 // Accounts are matched without case, and that joins a few letters that domain names keep apart,
 // such as ς and σ. Someone at one domain could then hold the account of someone at the other.
@@ -109,7 +114,7 @@ pub fn shown_address(everyone: Members, member_id: Str) -> Text {
   if is_theirs { folded } else { member.name.lower_ascii() }
 }
 
-pub data Addressee is Json { email: Email }
+pub data Addressee is Json { email: NewEmail }
 
 // This and `forgot_password` reply the same whether or not the address has an account.
 fn sign_up(_: Anyone<SignUps>, request: Request, addressee: Addressee) -> Response {
@@ -119,9 +124,11 @@ fn sign_up(_: Anyone<SignUps>, request: Request, addressee: Addressee) -> Respon
   })
 }
 
+data Forgotten is Json { email: Email }
+
 // The library limits this and the next two itself.
-fn forgot_password(_: Anyone<NoLimit>, request: Request, addressee: Addressee) -> Response {
-  password_reset.request_code(request, addressee.email, database)
+fn forgot_password(_: Anyone<NoLimit>, request: Request, forgotten: Forgotten) -> Response {
+  password_reset.request_code(request, forgotten.email, database)
   http.empty(202)
 }
 

@@ -43,7 +43,7 @@ test "any mailbox that can sign up or be invited is one that a relay takes witho
   }
 }
 
-test "an address may be in any script and case" {
+test "an account's address may be in any script and case" {
   for email in [
     "Ann@Example.COM", "zoë@MÜLLER.de", "οδυσσέας@ΑΘΗΝΑ.gr", "a@straße.de", "用户@例子.cn",
   ] {

@@ -689,6 +689,39 @@ test "an invitation doesn't let in someone whose mailbox is spelled alike" with 
   })
 }
 
+test "an earlier account that isn't ASCII before its @ still works, but can't be invited"
+    with scenarios {
+  with_earlier_accounts(() => {
+    ann = sign_up("ann")
+    (team, other_team) = (add_team(ann), add_team(ann))
+    spellings = ["νικοσ@example.gr", "νικος@example.gr"]
+    refusal = ann.post("{other_team}/engineers", addressee(spellings[0]))
+    _ = add_earlier_engineer(ann, team, spellings[0])
+    expect ann.put("{team}/manifest", one_driver("wifi")).status() == 200
+
+    code = code_mailed_to(spellings[0], () => {
+      expect anonymous().post("/forgot", addressee(spellings[0])).status() == 202
+    })
+
+    expect set_password(code, "a newer password").status() == 204
+    nikos = as_user("nikos").with_login(try_login_at(spellings[0], "a newer password"))
+    expect nikos.get("{team}/manifest").status() == 200
+
+    for email in spellings {
+      for reply in [
+        ann.post("{other_team}/engineers", addressee(email)),
+        anonymous().post("/signup", addressee(email)),
+      ] {
+        expect reply.status() == 400 and reply.body == refusal.body
+      }
+    }
+
+    expect nikos.get(other_team).status() == 404
+    expect remove_as_shown(each(ann, nikos), team, 0).status() == 204
+    expect nikos.get(team).status() == 404
+  })
+}
+
 test "a sign-up or an invitation is refused unless its address is ASCII before the @"
     with scenarios {
   with_server(() => {
@@ -754,6 +787,7 @@ fn odd_addresses() -> List<Text> {
     "bo/../cy@example.com",
     "bo/.@example.com",
     "zoë@müller.de",
+    "bo@müller.de",
   ]
   for byte in u8(32)..127 {
     if byte.is_letter() or byte.is_digit() { continue }
