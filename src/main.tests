@@ -776,6 +776,21 @@ test "an invitation doesn't let in someone at another domain that's spelled alik
   })
 }
 
+test "an invitation doesn't let in an earlier account whose domain is now refused" with scenarios {
+  with_earlier_accounts(() => {
+    (ann, bo) = (sign_up("ann"), sign_up("bo"))
+    _ = code_mailed_to("cy@xn--mxa8ab.gr", () => invite_unchecked(bo, add_team(bo), "cy@σας.gr"))
+    team = add_team(ann)
+    refusal = ann.post("{team}/engineers", addressee("cy@σασ.gr"))
+    expect ann.get(team).int_at("engineers.size") == 0
+    expect refusal.status() == 400 and refusal.text_at("field") == "email"
+
+    _ = code_mailed_to("cy@xn--mxa9ab.gr", () => {
+      expect ann.post("{team}/engineers", addressee("cy@xn--mxa9ab.gr")).status() == 204
+    })
+  })
+}
+
 // Addresses with each ASCII character in each part, and some with odd shapes.
 fn odd_addresses() -> List<Text> {
   var addresses: List<Text> = [
