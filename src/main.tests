@@ -791,6 +791,34 @@ test "an invitation doesn't let in an earlier account whose domain is now refuse
   })
 }
 
+// Returns the recipient that a relay is given, with its ASCII letters in lower case.
+fn recipient_of(email: Str) -> Text? {
+  (try smtp.Address.parse_international(email)).with_ascii_domain().as_str().lower_ascii()
+}
+
+test "whatever an earlier account's letters, no invitation of another mailbox lets it in"
+    with scenarios {
+  with_earlier_accounts(() => {
+    ann = sign_up("ann")
+    (team, earlier_team) = (add_team(ann), add_team(ann))
+    form = each("NAME@example.gr", "bo@NAME.gr")
+    var tried = 0
+    for at, (letter, folded) in folding_pairs() {
+      (held, given) = (form.replace("NAME", "{letter}{at}"), form.replace("NAME", "{folded}{at}"))
+      if accounts.NewEmail.of(given) is none or recipient_of(held) == recipient_of(given) {
+        continue
+      }
+
+      invite_unchecked(ann, earlier_team, held)
+      _ = ann.post("{team}/engineers", addressee(given))
+      expect ann.delete("{team}/engineers/{held.percent_encode()}").status() == 404
+      tried += 1
+    }
+
+    expect 0 < tried < 100  // Past 200, an invitation would be refused for its rate alone.
+  })
+}
+
 // Addresses with each ASCII character in each part, and some with odd shapes.
 fn odd_addresses() -> List<Text> {
   var addresses: List<Text> = [
