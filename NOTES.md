@@ -1,7 +1,14 @@
 # Notes
 
 ## Open questions
-None.
+- **Do any accounts remain from before domains such as `σας.gr` were refused?** For those, rules 12 and
+  13 clash. An invitation of `cy@σασ.gr` finds the account of `cy@σας.gr`, and can't make another beside
+  it. For now it gets 400, which keeps the wrong person out, but shows the owner that such an account
+  exists. The xn-- form of the domain still works. Renaming those accounts to that form would settle it,
+  but would change what they log in with.
+- **Should a domain that has no ASCII form be refused?** `bo@i❤.ws`, or one with a label that's too long,
+  is accepted, but only a relay with SMTPUTF8 takes its mail. The ticket says that the rules for domains
+  stay, so it's still accepted.
 
 ## Rules that must always hold
 1. The chosen drivers fit, those that were brought in included: their sizes, each rounded up to whole

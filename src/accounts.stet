@@ -1,5 +1,6 @@
 // Accounts. Each is named by an email address, and gets its password only from a link that's mailed
 // there, whether its holder signed up, was invited or forgot the old one.
+import error
 import json { Json }
 import smtp
 import unicode
@@ -97,6 +98,18 @@ pub type NewEmail = Email where it.cut('@').0.is_ascii(), "can have only ASCII b
 fn has_unambiguous_domain(email: Str) -> Bool {
   domain = email.cut('@').1 else return false
   ascii_form(domain) == ascii_form(unicode.fold_simple(domain))
+}
+
+// An account that's older than that rule may be found by an address at another domain. Call this
+// before an invitation lets it in.
+pub fn refuse_look_alike(everyone: Members, member_id: Str) {
+  member = everyone.get(member_id) else panic("accounts are never removed")
+  if not has_unambiguous_domain(member.name) {
+    fail error.with_field(
+      error.bad_request("has to have its domain in ASCII, as in xn--mxa8ab.gr"),
+      "email",
+    )
+  }
 }
 
 // The mailbox is a stand-in, since smtp converts a domain only beside one that's ASCII.

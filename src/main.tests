@@ -810,12 +810,13 @@ test "whatever an earlier account's letters, no invitation of another mailbox le
       }
 
       invite_unchecked(ann, earlier_team, held)
-      _ = ann.post("{team}/engineers", addressee(given))
+      expect ann.post("{team}/engineers", addressee(given)).status() is 204 | 400
       expect ann.delete("{team}/engineers/{held.percent_encode()}").status() == 404
       tried += 1
+      if tried % 200 == 0 { wait(61m, jumps: 10) }  // That's the limit on invitations.
     }
 
-    expect 0 < tried < 100  // Past 200, an invitation would be refused for its rate alone.
+    expect tried > 0
   })
 }
 
