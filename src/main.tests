@@ -579,6 +579,26 @@ test "someone with an account is added once, and keeps their password" with scen
   })
 }
 
+test "two teams of one name are told apart by their owners" with scenarios {
+  with_server(() => {
+    (ann, eve, bo) = (sign_up("ann"), sign_up("Eve"), sign_up("bo"))
+    var entries = List<Text>()
+    for (owner, address) in [(ann, "ann@example.com"), (eve, "eve@example.com")] {
+      made = owner.post("/teams", `{"name":"Routers"}`)
+      expect made.text_at("owner") == address
+      id = made.text_at("id")
+      _ = invite(owner, "/teams/{id}", "bo")
+      entry = json.object().put("id", id).put("name", "Routers").put("role", "engineer")
+      entries.push(entry.put("owner", address).finish())
+    }
+
+    expect bo.get("/teams").json_at("teams") == "[{entries.join(",")}]"
+    first = bo.get("/teams?limit=1")
+    second = bo.get("/teams?limit=1&from={first.text_at("next")}")
+    expect [first, second].map(page => page.json_at("teams")) == entries.map(entry => "[{entry}]")
+  })
+}
+
 test "a team and a login show each address in lower case" with scenarios {
   with_server(() => {
     ann = sign_up("ann")
