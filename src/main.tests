@@ -599,6 +599,33 @@ test "two teams of one name are told apart by their owners" with scenarios {
   })
 }
 
+type Person = ann | bo | cy
+
+test "whoever makes teams and invites whom, each listed team has the address of its maker" (
+  invitations: [(Person, Person); 4],
+) with scenarios {
+  with_server(() => {
+    people = Person.all.map(person => sign_up(person.name.upper_ascii()))
+    var makers = Map<Text, Text>()
+    for (maker, invitee) in invitations {
+      id = people[Int(maker)].post("/teams", `{"name":"Routers"}`).text_at("id")
+      makers[id] = "{maker.name}@example.com"
+      if invitee != maker { _ = invite(people[Int(maker)], "/teams/{id}", invitee.name) }
+    }
+
+    for person in Person.all {
+      client = people[Int(person)]
+      page = client.get("/teams")
+      expect page.int_at("teams.size")
+        == invitations.count(pair => pair.0 == person or pair.1 == person)
+      for at in 0..page.int_at("teams.size") {
+        (id, owner) = (page.text_at("teams.{at}.id"), page.text_at("teams.{at}.owner"))
+        expect makers.get(id) == some(owner) and client.get("/teams/{id}").text_at("owner") == owner
+      }
+    }
+  })
+}
+
 test "a team and a login show each address in lower case" with scenarios {
   with_server(() => {
     ann = sign_up("ann")
