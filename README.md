@@ -83,6 +83,9 @@ Save a manifest, and ask as a pipeline would:
 
 ## Inviting people
 
+**Anyone can add you to a team of any name,** and you're in it at once. So before you save a manifest
+to a team, check its `owner`, who can read whatever you save. You can leave a team that you don't know.
+
 **An address can have only ASCII before its @.** Signing up or inviting any other gets 400 with the field
 `email`, whether or not it has an account. The domain may be in any script, as in `bo@müller.de`. Someone
 who got such an account from an earlier build can still log in, ask for a reset, use their teams, leave
@@ -107,8 +110,8 @@ the manifest's. A name that isn't listed gets 400, and so does any other paramet
 | `GET`, `POST /choose-password` | Anyone | The page that the link opens |
 | `POST /password` `{code, password}` | Anyone | Does the same as that page |
 | `POST /login` `{email, password}` | Anyone | Returns a `token`, which `POST /logout` ends |
-| `POST /teams` `{name}` | Anyone logged in | Makes a team that they own |
-| `GET /teams?from=&limit=` | Anyone logged in | Lists their teams. Pass `next` as `from` for more |
+| `POST /teams` `{name}` | Anyone logged in | Makes a team that they own, and returns its `id`, `name`, `role` and `owner` |
+| `GET /teams?from=&limit=` | Anyone logged in | Lists their teams, each with those four fields. Pass `next` as `from` for more |
 | `GET /teams/:team` | The team's people | Shows its owner and engineers |
 | `GET`, `PUT /teams/:team/manifest` | The team's people | Reads or replaces it. Send its ETag as If-Match to get 412 if someone else has edited it |
 | `GET /teams/:team/plan?without=` | The team's people | Shows the plan |
@@ -188,7 +191,7 @@ names and numbers, and those that answer 429.
 - Mailed links: who gets one, how long it lasts, that it works once and that a newer one ends it.
 - A reset ends sessions but not keys. Making a key takes the owner's password, and a key gets nothing
   but the plan.
-- Only a team's people see its name and who is in it.
+- Only a team's people see its name and who is in it. A listed team's `owner` is whoever made it.
 - Which field and drivers a refusal of a manifest names, If-Match, and what survives a crash.
 - Which rival or needed driver is named when several would do.
 - The order of the names in `without`, and repeats, make no difference. One request's `without` leaves

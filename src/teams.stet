@@ -17,12 +17,15 @@ pub fn add_routes(edit router: http.Router<Text>) {
 }
 
 data NewTeam is Json { name: TeamName }
-data TeamSummary is Json { id: Text, name: Text, role: Role }
+
+// Anyone can add anyone to a team of any name, so only `owner` says whose it is.
+data TeamSummary is Json { id: Text, name: Text, role: Role, owner: Text }
 
 fn create(caller: SignedIn<Text>, request: Request, new: NewTeam) -> Response {
   database.write(request, caller, (state, tx) => {
     id = state.add_team(edit tx, new.name)
-    Created(TeamSummary { id, name: new.name, role: :owner }).respond()
+    owner = shown_address(tx.members, tx.user_id)
+    Created(TeamSummary { id, name: new.name, role: :owner, owner }).respond()
   })
 }
 
@@ -33,15 +36,16 @@ data TeamPage { teams: List<TeamSummary>, next: Text? }
 TeamPage is Json { writes_null = true }
 
 fn list(caller: SignedIn<Text>, request: Request, wanted: Wanted) -> TeamPage {
-  database.read(request, state => {
-    page = state.teams_of(caller, wanted.from, wanted.limit)
-    teams = page.items.map(((id, team)) => {
-      role = team.role_of(caller.id) else panic("the index finds only a member's own teams")
-      TeamSummary { id, name: team.name, role }
-    })
+  page = database.read(request, state => state.teams_of(caller, wanted.from, wanted.limit))
 
-    TeamPage { teams, next: page.next }
+  // This is read second, so it has every team's owner.
+  everyone = database.members()
+  teams = page.items.map(((id, team)) => {
+    role = team.role_of(caller.id) else panic("the index finds only a member's own teams")
+    TeamSummary { id, name: team.name, role, owner: shown_address(everyone, team.owner) }
   })
+
+  TeamPage { teams, next: page.next }
 }
 
 // People are shown by address. Anyone can invite any address, and an account's id would tell them
