@@ -107,11 +107,18 @@ test "someone whose first link has expired can sign up again" with scenarios {
     code = ask_for_code("/signup", "ann")
     wait(8 * day)
     expect set_password(code, "ann password").status() == 403
-
-    since = checkpoint()
-    expect anonymous().post("/forgot", address_of("ann")).status() == 202
-    expect consistently(20s, () => since.outgoing_calls("MAIL").is_empty())
     _ = sign_up("ann")
+  })
+}
+
+test "a reset for an address with no account sends nothing, and doesn't delay a sign-up"
+    with scenarios {
+  with_server(() => {
+    since = checkpoint()
+    reply = anonymous().post("/forgot", address_of("nobody"))
+    expect reply.status() == 202 and reply.body == ""
+    expect consistently(20s, () => since.outgoing_calls("MAIL").is_empty())
+    _ = ask_for_code("/signup", "nobody")
   })
 }
 
@@ -558,6 +565,40 @@ test "a second invitation ends the first link, but not the first team's invitati
     expect set_password(older, "bo password").status() == 403
     expect set_password(newer, "bo password").status() == 204
     expect log_in("bo").get("/teams").int_at("teams.size") == 2
+  })
+}
+
+test "asking for a reset replaces an expired first link, and leaves their teams as they were"
+    with scenarios {
+  with_server(() => {
+    ann = sign_up("ann")
+    team = add_team(ann)
+    at_first = checkpoint()
+    expired = mailed_code("bo", () => { _ = invite(ann, team, "bo") })
+    first_mail = last_as_reply(at_first.outgoing_calls("MAIL"))
+    wait(8 * day)
+    expect set_password(expired, "bo password").status() == 403
+    is_removed = each(false, true)
+    if is_removed {
+      expect ann.delete("{team}/engineers/bo@example.com").status() == 204
+    }
+
+    since = checkpoint()
+    code = ask_for_code("/forgot", "bo")
+    new_mail = last_as_reply(since.outgoing_calls("MAIL"))
+    expect new_mail.header("subject") == first_mail.header("subject")
+    expect new_mail.body == first_mail.body.replace(expired, code)
+
+    wait(5m)
+    expect anonymous().post("/forgot", address_of("bo")).status() == 202
+    wait(2 * day)
+    expect since.outgoing_calls("MAIL").size == 1
+    expect set_password(expired, "bo password").status() == 403
+    expect set_password(code, "bo password").status() == 204
+
+    bo = log_in("bo")
+    expect bo.get("/teams").int_at("teams.size") == if is_removed { 0 } else { 1 }
+    expect bo.get(team).status() == if is_removed { 404 } else { 200 }
   })
 }
 
