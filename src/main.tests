@@ -36,8 +36,11 @@ fn code_mailed_to(email: Str, step: fn()) -> Text {
   since = checkpoint()
   step()
   expect becomes_true(20s, () => not since.outgoing_calls("MAIL {email}").is_empty())
-  body = last_as_reply(since.outgoing_calls("MAIL {email}")).body
-  (body.cut_text("https://planner.example.com/choose-password#").1
+  code_in(last_as_reply(since.outgoing_calls("MAIL {email}")))
+}
+
+fn code_in(message: Reply) -> Text {
+  (message.body.cut_text("https://planner.example.com/choose-password#").1
     else panic("there's no link")).trim()
 }
 
@@ -599,6 +602,59 @@ test "asking for a reset replaces an expired first link, and leaves their teams 
     bo = log_in("bo")
     expect bo.get("/teams").int_at("teams.size") == if is_removed { 0 } else { 1 }
     expect bo.get(team).status() == if is_removed { 404 } else { 200 }
+  })
+}
+
+type LinkStep = sign_up | invite | forgot | use_link | wait_minutes | wait_days
+
+// Returns the codes that this step has mailed.
+fn codes_mailed_by(step: fn()) -> List<Text> {
+  since = checkpoint()
+  step()
+  wait(5s)
+  since.outgoing_calls("MAIL").map(call => code_in(last_as_reply([call])))
+}
+
+test "whatever came before, a reset gets anyone with an account a link that works" (
+  history: [LinkStep; 6],
+) with scenarios {
+  set_time_limit(5m)
+  with_server(() => {
+    ann = sign_up("ann")
+    team = add_team(ann)
+    var has_account = false, has_password = false
+    var newest: Text? = none, age = 0s  // This is Bo's newest link, until he uses it.
+    for step in history[..] + [:wait_minutes, :forgot, :use_link] {
+      codes = codes_mailed_by(() => match step {
+        :sign_up => expect anonymous().post("/signup", address_of("bo")).status() == 202
+        :invite => _ = invite(log_in("ann"), team, "bo")
+        :forgot => expect anonymous().post("/forgot", address_of("bo")).status() == 202
+        :use_link => if newest.take() is some(code) {
+          works = age < if has_password { 1h } else { 7 * day }
+          expect set_password(code, "bo password").status() == if works { 204 } else { 403 }
+          has_password = has_password or works
+        }
+        :wait_minutes => {
+          wait(11m, jumps: 2)
+          age += 11m
+        }
+        :wait_days => {
+          wait(8 * day, jumps: 2)
+          age += 8 * day
+        }
+      })
+
+      is_owed = match step {
+        :sign_up | :invite => not has_password
+        :forgot => has_account
+        else => false
+      }
+
+      expect codes.size == if is_owed and (newest is none or age > 10m) { 1 } else { 0 }
+      if codes.first() is some(code) { (has_account, newest, age) = (true, some(code), 0s) }
+    }
+
+    expect try_login("bo", "bo password").status() == if has_account { 200 } else { 401 }
   })
 }
 
