@@ -140,6 +140,38 @@ test "a reset link lasts an hour, and ends the old password and its sessions" wi
   })
 }
 
+test "once a reset link is used, another can be asked for at once" with scenarios {
+  with_server(() => {
+    _ = sign_up("ann")
+    expect set_password(ask_for_code("/forgot", "ann"), "a newer password").status() == 204
+    expect submit_form(ask_for_code("/forgot", "ann"), "a third password").status() == 200
+    _ = ask_for_code("/forgot", "ann")
+  })
+}
+
+test "resets that are asked for at once send one link, even if the power then fails"
+    with scenarios {
+  with_server(() => {
+    if each(true, false) { _ = sign_up("ann") } else { _ = ask_for_code("/signup", "ann") }
+    wait(11m, jumps: 2)
+    set_peer("smtp", :down)
+    since = checkpoint()
+    statuses = simulate(
+      only: [],
+      () => tasks.map_index(3, _ => anonymous().post("/forgot", address_of("ann")).status()),
+    )
+    expect statuses == [202, 202, 202]
+
+    power_loss()
+    set_peer("smtp", :ok)
+    start([])
+    wait(1m)
+    mails = since.outgoing_calls("MAIL ann@example.com")
+    expect mails.size == 1
+    expect set_password(code_in(last_as_reply(mails)), "a newer password").status() == 204
+  })
+}
+
 test "a first link works until its week is up, and a reset link until its hour is" with scenarios {
   with_server(() => {
     (ann_code, bo_code) = (ask_for_code("/signup", "ann"), ask_for_code("/signup", "bo"))
@@ -1454,8 +1486,30 @@ test "one client address may ask for a reset 60 times an hour" with scenarios {
     }
 
     expect anonymous().post("/forgot", address_of("ann")).status() == 429
+    wait(1m)  // It gets one back each minute.
+    expect anonymous().post("/forgot", address_of("ann")).status() == 202
+    expect anonymous().post("/forgot", address_of("ann")).status() == 429
     wait(61m)
     expect anonymous().post("/forgot", address_of("ann")).status() == 202
+  })
+}
+
+test "a reset that's over the limit sends nothing, and another client address can still ask"
+    with scenarios {
+  proxy_settings: List<Text> = ["STET_BEHIND_PROXY=http", "HOSTS=127.0.0.1"]
+  scenarios.run(main, settings: mail_settings() + proxy_settings, () => {
+    office = anonymous().with_header("x-forwarded-for", "192.0.2.1")
+    home = anonymous().with_header("x-forwarded-for", "192.0.2.2")
+    _ = mailed_code("ann", () => { _ = home.post("/signup", address_of("ann")) })
+    wait(11m)
+    since = checkpoint()
+    for i in 0..60 {
+      expect office.post("/forgot", address_of("{i}")).status() == 202
+    }
+
+    expect office.post("/forgot", address_of("ann")).status() == 429
+    expect consistently(20s, () => since.outgoing_calls("MAIL").is_empty())
+    _ = mailed_code("ann", () => { _ = home.post("/forgot", address_of("ann")) })
   })
 }
 
