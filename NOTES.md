@@ -87,9 +87,10 @@
   the disk once, whatever the address, but making an account takes about 0.1 ms longer, which many tries
   could show.
 - A first link lasts a week, and a reset link an hour. A newer link ends the older one. Asking again
-  in the same way within ten minutes sends nothing.
-- Once a first link has expired, asking for a reset sends nothing. Signing up, or being invited again,
-  sends a new link, and the person is still in their teams.
+  within ten minutes sends nothing, unless the link has been used.
+- Someone with no password gets a new first link by signing up, being invited or asking for a reset, even
+  once the last has expired, and is still in their teams. A reset for an address with no account sends
+  nothing, and makes none.
 - A reset ends the person's sessions, but not their teams' keys, so builds keep running. After a
   stolen password, the owner should check the lists of keys and of engineers.
 - A person has at most 20 sessions. A further login ends the one that was used least recently.
@@ -97,6 +98,6 @@
 - Once someone has left or been removed from any team, a repeat of any earlier write of theirs, with
   its idempotency key, gets 409 `already_done` and isn't done again.
 - Removing an engineer doesn't revoke any key, so the owner should replace those that they had seen.
-- One client address may sign up 60 times an hour, and ask for a reset as often. One person may invite
-  200 times an hour. One person, or one team's keys, may have 128 requests open at once. Past those, a
-  request gets 429.
+- One client address may sign up 60 times an hour, and may ask for 60 resets at once, of which it gets one
+  back each minute. One person may invite 200 times an hour. One person, or one team's keys, may have 128
+  requests open at once. Past those, a request gets 429.

@@ -45,9 +45,9 @@ driver's name in `needed_by`. A driver that's left out gets the first of these:
 50 MB and invite more accounts, and nothing limits the total. Let only a network that you trust reach it.
 
 Manifests are kept on disk, so memory doesn't grow with them. The store also sets aside up to 350 MB
-of the disk. A build that kept them in memory can't open the data again, so back it up before you
-upgrade from one. Nor can a build from before `needs` open it, once a manifest has used that or
-`only_if_needed`.
+of the disk. Older builds can't always open the data again, so back it up before you upgrade. That goes
+for one that kept manifests in memory, for one from before `needs` once a manifest has used that or
+`only_if_needed`, and for one from before `/forgot` replaced expired first links, while a reset is unused.
 
 ## A first plan
 
@@ -106,7 +106,8 @@ the manifest's. A name that isn't listed gets 400, and so does any other paramet
 
 | Route | Who | What it does |
 |-|-|-|
-| `POST /signup`, `POST /forgot` `{email}` | Anyone | Mails a link for a first password, or for a new one |
+| `POST /signup` `{email}` | Anyone | Mails a link for a first password |
+| `POST /forgot` `{email}` | Anyone | Mails an account a link for a new password, or a new first link if it has none yet |
 | `GET`, `POST /choose-password` | Anyone | The page that the link opens |
 | `POST /password` `{code, password}` | Anyone | Does the same as that page |
 | `POST /login` `{email, password}` | Anyone | Returns a `token`, which `POST /logout` ends |
@@ -189,6 +190,7 @@ names and numbers, and those that answer 429.
 - Addresses: one that's accepted can be mailed, the spellings of one account are all at one domain, those
   that can be invited are one mailbox, and the spelling that a team shows is that engineer's own.
 - Mailed links: who gets one, how long it lasts, that it works once and that a newer one ends it.
+  A reset gets anyone with an account a link, whatever came before.
 - A reset ends sessions but not keys. Making a key takes the owner's password, and a key gets nothing
   but the plan.
 - Only a team's people see its name and who is in it. A listed team's `owner` is whoever made it.

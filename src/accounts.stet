@@ -31,6 +31,7 @@ pub fn add_routes(edit router: http.Router<Text>, mail_settings: MailSettings) {
 
   router.background(() => mail_links(mail_settings))
   router.background(() => Reminders {}.run(database, :one_peer, _ => (), remind))
+  router.background(() => ResetRequests {}.run(database, :one_peer, _ => (), answer_reset))
 }
 
 fn mail_links(mail_settings: MailSettings) {
@@ -48,7 +49,11 @@ fn mail_links(mail_settings: MailSettings) {
 }
 
 // This keeps strangers from filling someone's inbox.
-const min_invitation_interval = 10m
+const min_mail_interval = 10m
+
+fn is_too_soon(last_asked_at: Moment?, now: Moment) -> Bool {
+  last_asked_at is some(at) and now - at < min_mail_interval
+}
 
 // Each job has the id of a member whose address has been signed up or invited again.
 data Reminders {}
@@ -67,8 +72,7 @@ pub fn find_or_invite(edit state: State, edit tx: Tx, email: NewEmail) -> Text {
 
 fn remind(edit state: State, edit tx: Tx, member_id: Text, _: ()) {
   member = tx.members.get(member_id) else panic("accounts are never removed")
-  was_just_invited =
-    state.invited_at.get(member_id) is some(at) and tx.now - at < min_invitation_interval
+  was_just_invited = is_too_soon(state.invited_at.get(member_id), tx.now)
   if member.invited and not was_just_invited { _ = invite(edit state, edit tx, member.name) }
 }
 
@@ -139,16 +143,51 @@ fn sign_up(_: Anyone<SignUps>, request: Request, addressee: Addressee) -> Respon
 
 data Forgotten is Json { email: Email }
 
-// The library limits this and the next two itself.
+const resets = rate.Rate { name: "resets", n: 60, per: 1h, burst: 60 }
+
+// Each job has an address for which a reset was asked, whether or not it has an account.
+data ResetRequests {}
+ResetRequests is jobs.Queue { name = "reset_requests" }
+
+// This doesn't use `password_reset.request_code`, which sends nothing once a first link has
+// expired. It leaves finding the account to a job, so its reply can't depend on that.
 fn forgot_password(_: Anyone<NoLimit>, request: Request, forgotten: Forgotten) -> Response {
-  password_reset.request_code(request, forgotten.email, database)
+  rate.enforce(resets, "{request.source()}")
+  database.change(rules.no_caller(), (_, tx) => {
+    ResetRequests {}.add(edit tx, forgotten.email, forgotten.email)
+  })
+
   http.empty(202)
+}
+
+fn answer_reset(edit state: State, edit tx: Tx, email: Text, _: ()) {
+  member = tx.members.by_name(email) else return
+  if member.invited {
+    remind(edit state, edit tx, member.id, ())
+  } else if not is_too_soon(state.reset_asked_at.get(member.id), tx.now) {
+    password_reset.queue_code(edit tx, member.id, database)
+    state.reset_asked_at.put(member.id, tx.now)
+  }
+}
+
+// Sets the password of whoever was mailed this code, who may then ask for another at once.
+pub fn use_code(
+  request: Request,
+  code: Str,
+  password: account.Password,
+  response: Response,
+) -> Response {
+  password_reset.finish(request, code, password, database, (draft, member) => {
+    draft.state.reset_asked_at.remove(member.id)
+    response
+  })
 }
 
 data NewPassword is Json { code: Text, password: account.Password }
 
+// The library limits this and `log_in` itself.
 fn set_password(_: Anyone<NoLimit>, request: Request, new: NewPassword) -> Response {
-  password_reset.finish(request, new.code, new.password, database, (_, _) => http.empty(204))
+  use_code(request, new.code, new.password, http.empty(204))
 }
 
 data Credentials is Json { email: Text, password: account.Password }

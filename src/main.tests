@@ -154,7 +154,7 @@ test "resets that are asked for at once send one link, even if the power then fa
   with_server(() => {
     if each(true, false) { _ = sign_up("ann") } else { _ = ask_for_code("/signup", "ann") }
     wait(11m, jumps: 2)
-    set_peer("smtp", :down)
+    set_peer("smtp", :down, optional: true)  // The power may fail before the mail's first try.
     since = checkpoint()
     statuses = simulate(
       only: [],

@@ -5,9 +5,8 @@ import server/account
 import server/http { Anyone, NoLimit, Request, Response }
 import server/members
 import server/page
-import server/password_reset
 import server/verbs { Verbs }
-import ./state { database }
+import ./accounts
 
 pub fn add_routes(edit router: http.Router<Text>) {
   router.read(
@@ -24,9 +23,8 @@ pub fn add_routes(edit router: http.Router<Text>) {
 data Choice is http.Form { code: Text, password: account.Password }
 
 fn submit(_: Anyone<NoLimit>, request: Request, choice: Choice) -> Response {
-  password_reset.finish(request, choice.code, choice.password, database, (_, _) => {
-    in_layout(200, "<p>Your password is set. You can now log in with it.</p>")
-  }) catch e {
+  done = in_layout(200, "<p>Your password is set. You can now log in with it.</p>")
+  accounts.use_code(request, choice.code, choice.password, done) catch e {
     match e.status {
       400 => form_page(400, e.public_message(), choice.code)
       403 => in_layout(

@@ -43,12 +43,14 @@ TeamIndexes is store.Indexes<Text, Team> {
 // Each saved manifest gets a new `id`, so that an edit or a plan can say which one it came from.
 pub data Revision { id: Text, manifest: Manifest }
 
-// Teams and manifests are keyed by the team's id, and `invited_at` by a member's. Manifests are on
-// disk, since a few accounts' worth would fill memory.
+// Teams and manifests are keyed by the team's id, and the times by a member's. `reset_asked_at` has
+// only the resets that haven't been used. Manifests are on disk, since a few accounts' worth would
+// fill memory.
 pub type State {
   teams: store.Table<Text, Team, store.InMemory, TeamIndexes> = store.Table(),
   pub manifests: store.Table<Text, Private<Revision>, store.OnDisk> = store.Table(),
   pub invited_at: store.Table<Text, Moment> = store.Table(),
+  pub reset_asked_at: store.Table<Text, Moment> = store.Table(),
 }
 
 pub State is store.Tables
@@ -110,7 +112,7 @@ pub State is saved_state.Stored {
 
   fn rules(before: State, after: State, edit tx: Tx) {
     // A new table won't compile until it's listed here.
-    State { teams, manifests, invited_at: _ } = after
+    State { teams, manifests, invited_at: _, reset_asked_at: _ } = after
 
     by_owner = teams.all_changes(before.teams, (_, old_team, new_team) => {
       may_change_team(tx.user_id, old_team, new_team)
