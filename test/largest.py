@@ -20,6 +20,7 @@ MAX_DRIVERS, MAX_CONFLICTS, MAX_BODY = 10_000, 50_000, 1_150_000
 MAX_GROUP = 100
 MAX_WITHOUT = 20
 MAX_TEAMS = 50
+MAX_PAGE = 200
 PASSWORD = "a long password"
 
 # The longest names, the densest conflicts, and the most drivers and conflicts together.
@@ -375,6 +376,28 @@ def test_largest_exclusions():
             plan = within(seconds, 200, "GET", f"/plan?{query}", token=key)
             assert check_turns(manifest, plan, without) >= reasons | {"excluded"}
             assert within(seconds, 200, "GET", f"{team}/plan?{query}", token=token) == plan
+
+        # A request's headers have room for about this many parameters, and the last still counts.
+        for path, sender in [("/plan", key), (f"{team}/plan", token)]:
+            refusal = within(1, 400, "GET", f"{path}?{'without&' * 4_000}x", token=sender)
+            assert refusal["message"] == "without: is the only parameter"
+            assert within(5, 200, "GET", f"{path}?{'&' * 19_000}{query}", token=sender) == plan
+    finally:
+        server.kill()
+
+
+def test_longest_list_of_teams():
+    server = start(DATA="teams")
+    try:
+        token, owners = sign_up("fay"), {}
+        for name in (f"owner{at}-".ljust(64, "x") for at in range(MAX_PAGE // MAX_TEAMS)):
+            owner = sign_up(name)
+            for team in (add_team(owner) for _ in range(MAX_TEAMS)):
+                call(204, "POST", f"{team}/engineers", {"email": "fay@example.com"}, owner)
+                owners[team] = f"{name}@example.com"
+
+        page = within(1, 200, "GET", f"/teams?limit={MAX_PAGE}", token=token)
+        assert {f"/teams/{team['id']}": team["owner"] for team in page["teams"]} == owners
     finally:
         server.kill()
 
@@ -410,4 +433,5 @@ def test_room_for_others():
 test_largest_plans()
 test_largest_groups()
 test_largest_exclusions()
+test_longest_list_of_teams()
 test_room_for_others()
