@@ -79,7 +79,7 @@
 - An invited person is in the team at once. If they already have a password they get no mail, and
   find the team in their list. Addresses are compared without case, and shown in lower case. In one
   that has a long s (ſ) or a Kelvin sign, that's true only of the ASCII letters.
-- An address is refused if mail can't be sent to it, as when it has a % or a !.
+- An address is refused if no relay could be sent mail for it, as when it has a % or a !.
 - An address is refused if ignoring case would change its domain, as it does for a final ς. Its
   ASCII form, which begins with xn--, is accepted, and is a separate account from any other form.
 - Signing up with an address that has a password sends nothing.

@@ -89,8 +89,8 @@ to a team, check its `owner`, who can read whatever you save. You can leave a te
 **An address can have only ASCII before its @.** Signing up or inviting any other gets 400 with the field
 `email`, whether or not it has an account. The domain may be in any script, as in `bo@müller.de`. Someone
 who got such an account from an earlier build can still log in, ask for a reset, use their teams, leave
-and be removed. If one is among your engineers, check that it's spelled exactly as you meant, since
-those builds took ς and σ, for example, for one letter.
+and be removed. If one is among your engineers, check that it's the person whom you meant. Those builds
+took ς and σ, for example, for one letter, and a team shows them alike.
 
 ## Leaving a driver out of one build
 
@@ -186,7 +186,8 @@ names and numbers, and those that answer 429.
 
 **Only tested:**
 - No reply says whether an address has an account. Whole replies are compared with and without one,
-  and so are statuses and waits when the disk is slow or full.
+  and so are statuses and waits when the disk is slow or full. NOTES.md's open questions have one
+  exception to this, and one to the next.
 - Addresses: one that's accepted can be mailed, the spellings of one account are all at one domain, those
   that can be invited are one mailbox, and the spelling that a team shows is that engineer's own.
 - Mailed links: who gets one, how long it lasts, that it works once and that a newer one ends it.
