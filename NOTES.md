@@ -1,14 +1,7 @@
 # Notes
 
 ## Open questions
-- **Do any accounts remain from before domains such as `σας.gr` were refused?** For those, rules 12 and
-  13 clash. An invitation of `cy@σασ.gr` finds the account of `cy@σας.gr`, and can't make another beside
-  it. For now it gets 400, which keeps the wrong person out, but shows the owner that such an account
-  exists. The xn-- form of the domain still works. Renaming those accounts to that form would settle it,
-  but would change what they log in with.
-- **Should a domain that has no ASCII form be refused?** `bo@i❤.ws`, or one with a label that's too long,
-  is accepted, but only a relay with SMTPUTF8 takes its mail. The ticket says that the rules for domains
-  stay, so it's still accepted.
+There are none.
 
 ## Rules that must always hold
 1. The chosen drivers fit, those that were brought in included: their sizes, each rounded up to whole
@@ -31,7 +24,9 @@
 11. A request for a plan never gets one while a parameter in its query is ignored.
 12. An invitation lets in only someone who can read mail at the address that the owner gave, the case of
     its ASCII letters aside.
-13. No reply says whether an address has an account, even when the disk is slow or full.
+13. No reply says whether an address has an account, even when the disk is slow or full. The one exception
+    is for rule 12's sake: an invitation that finds an earlier build's account at a look-alike domain gets
+    400, as one of `cy@σασ.gr` does if `cy@σας.gr` has an account.
 
 ## Other rules
 - A larger number is a higher priority.
@@ -80,6 +75,7 @@
   find the team in their list. Addresses are compared without case, and shown in lower case. In one
   that has a long s (ſ) or a Kelvin sign, that's true only of the ASCII letters.
 - An address is refused if no relay could be sent mail for it, as when it has a % or a !.
+- A domain with no ASCII form, as in `bo@i❤.ws`, is accepted, and its mail needs a relay with SMTPUTF8.
 - An address is refused if ignoring case would change its domain, as it does for a final ς. Its
   ASCII form, which begins with xn--, is accepted, and is a separate account from any other form.
 - Signing up with an address that has a password sends nothing.

@@ -186,8 +186,7 @@ names and numbers, and those that answer 429.
 
 **Only tested:**
 - No reply says whether an address has an account. Whole replies are compared with and without one,
-  and so are statuses and waits when the disk is slow or full. NOTES.md's open questions have one
-  exception to this, and one to the next.
+  and so are statuses and waits when the disk is slow or full. NOTES.md's rule 13 has the one exception.
 - Addresses: one that's accepted can be mailed, the spellings of one account are all at one domain, those
   that can be invited are one mailbox, and the spelling that a team shows is that engineer's own.
 - Mailed links: who gets one, how long it lasts, that it works once and that a newer one ends it.
