@@ -6,65 +6,19 @@ import server/password_reset
 import server/request_search
 import server/scenarios {
   Reply, TestClient, anonymous, as_user, becomes_true, checkpoint, consistently,
-  count_writes_containing, day, kill, last_as_reply, mail_relay_address, power_loss, set_disk_fault,
-  set_peer, start, wait,
+  count_writes_containing, day, kill, last_as_reply, power_loss, set_disk_fault, set_peer, start,
+  wait,
 }
 import server/two_worlds
 import server/verbs { Verbs }
 import ./letters { folding_pairs }
 import ./manifest { Manifest }
 import ./model { Few, Sketch, Small, Wants }
-
-fn mail_settings() -> List<Text> {
-  [
-    "SMTP={mail_relay_address("smtp")}",
-    "MAIL_FROM=planner@example.com",
-    "PUBLIC_URL=https://planner.example.com",
-  ]
-}
-
-fn with_server(scene: fn()) { scenarios.run(main, settings: mail_settings(), scene) }
-
-fn addressee(email: Str) -> Text { json.object().put("email", email).finish() }
-
-fn address_of(name: Str) -> Text { addressee("{name}@example.com") }
-
-fn mailed_code(name: Str, step: fn()) -> Text { code_mailed_to("{name}@example.com", step) }
-
-// Runs `step`, and returns the code in the link that it has mailed to this address.
-fn code_mailed_to(email: Str, step: fn()) -> Text {
-  since = checkpoint()
-  step()
-  expect becomes_true(20s, () => not since.outgoing_calls("MAIL {email}").is_empty())
-  code_in(last_as_reply(since.outgoing_calls("MAIL {email}")))
-}
-
-fn code_in(message: Reply) -> Text {
-  (message.body.cut_text("https://planner.example.com/choose-password#").1
-    else panic("there's no link")).trim()
-}
-
-fn ask_for_code(path: Str, name: Str) -> Text {
-  mailed_code(name, () => {
-    expect anonymous().post(path, address_of(name)).status() == 202
-  })
-}
-
-fn set_password(code: Str, password: Str) -> Reply {
-  anonymous().post("/password", json.object().put("code", code).put("password", password).finish())
-}
-
-fn try_login(name: Str, password: Str) -> Reply { try_login_at("{name}@example.com", password) }
-
-fn try_login_at(email: Str, password: Str) -> Reply {
-  anonymous().post("/login", json.object().put("email", email).put("password", password).finish())
-}
-
-fn log_in(name: Str) -> TestClient { as_user(name).with_login(try_login(name, "{name} password")) }
-
-fn sign_up(name: Str) -> TestClient {
-  expect set_password(ask_for_code("/signup", name), "{name} password").status() == 204
-  log_in(name)
+import ./scenes/samples { manifest_with, one_driver, with_rival, with_rival_and_library }
+import ./scenes/steps {
+  add_engineer, add_pipeline, add_team, address_of, addressee, ask_for_code, code_in,
+  code_mailed_to, invite, log_in, mail_settings, mailed_code, request_key, set_password, sign_up,
+  submit_form, try_login, try_login_at, with_server,
 }
 
 test "an account opens only by its mailed link, which works once" with scenarios {
@@ -220,10 +174,6 @@ test "a 21st login ends the session that was used least recently" with scenarios
   })
 }
 
-fn submit_form(code: Str, password: Str) -> Reply {
-  anonymous().post("/choose-password", "code={code}&password={password.percent_encode()}", :form)
-}
-
 test "the link's page sets a password, and says what went wrong" with scenarios {
   with_server(() => {
     code = ask_for_code("/signup", "ann")
@@ -249,26 +199,6 @@ test "a team is made once for each idempotency key, even across a crash" with sc
     start([])
     expect ann.post("/teams", `{"name":"Routers"}`).text_at("id") == first.text_at("id")
   })
-}
-
-// Returns the new team's path.
-fn add_team(owner: TestClient) -> Text {
-  id = owner.post("/teams", json.object().put("name", "{owner.name}'s team").finish()).text_at("id")
-  "/teams/{id}"
-}
-
-fn manifest_with(drivers: Str) -> Text {
-  `{"partition_size":8192,"block_size":4096,"drivers":[` + drivers + "]}"
-}
-
-fn one_driver(name: Str) -> Text {
-  manifest_with(json.object().put("name", name).put("size", 1).put("priority", 1).finish())
-}
-
-// Has this driver, and a lower one that conflicts with it.
-fn with_rival(name: Str) -> Text {
-  drivers = `{"name":"NAME","size":1,"priority":2},{"name":"old","size":1,"priority":1,"conflicts":["NAME"]}`
-  manifest_with(drivers.replace("NAME", name))
 }
 
 test "a manifest reads back as it was saved" with scenarios {
@@ -555,20 +485,6 @@ test "a manifest with needs and marks reads back, and has the same plan after a 
     expect ann.get("{team}/plan").json_at("chosen.1")
       == `{"name":"cfg80211","priority":5,"rounded_size":20,"needed_by":"iwlmvm"}`
   })
-}
-
-// Returns the engineer's path.
-fn invite(owner: TestClient, team: Str, name: Str) -> Text {
-  expect owner.post("{team}/engineers", address_of(name)).status() == 204
-  "{team}/engineers/{name}@example.com"
-}
-
-// Invites someone who has no account, and has them set a password. Returns them and their path.
-fn add_engineer(owner: TestClient, team: Str, name: Str) -> (TestClient, Text) {
-  var path = ""
-  code = mailed_code(name, () => { path = invite(owner, team, name) })
-  expect set_password(code, "{name} password").status() == 204
-  (log_in(name), path)
 }
 
 test "an invited engineer edits the manifest, but doesn't manage the team" with scenarios {
@@ -1072,20 +988,6 @@ test "an invitation outlasts a relay that's down and a power failure" with scena
   })
 }
 
-fn request_key(client: TestClient, team: Str, password: Str) -> Reply {
-  client.post(
-    "{team}/keys",
-    json.object().put("label", "{client.name}'s CI").put("password", password).finish(),
-  )
-}
-
-// Returns a pipeline that has a new key, and the key's path.
-fn add_pipeline(owner: TestClient, team: Str) -> (TestClient, Text) {
-  made = request_key(owner, team, "{owner.name} password")
-  pipeline = as_user("{owner.name}-ci").with_header("authorization", "Bearer {made.text_at("key")}")
-  (pipeline, "{team}/keys/{made.text_at("id")}")
-}
-
 test "a key gets its own team's plan and nothing else, until it's revoked" with scenarios {
   with_server(() => {
     ann = sign_up("ann")
@@ -1576,13 +1478,6 @@ test "one team's keys may have 128 requests open at once" with scenarios {
 
     expect pipelines[0].get("/plan").status() == 200
   })
-}
-
-fn with_rival_and_library(name: Str) -> Text {
-  drivers = `{"name":"NAME","size":1,"priority":2,"needs":["core"]},`
-    + `{"name":"old","size":1,"priority":1,"conflicts":["NAME"]},`
-    + `{"name":"core","size":1,"priority":0,"only_if_needed":true}`
-  manifest_with(drivers.replace("NAME", name))
 }
 
 // The generated tests below find each route by themselves, starting from this.
