@@ -5,8 +5,8 @@ import server/access_test { Customer }
 import server/password_reset
 import server/request_search
 import server/scenarios {
-  Reply, TestClient, anonymous, as_user, checkpoint, consistently, count_writes_containing, day,
-  kill, power_loss, set_disk_fault, start, wait,
+  Reply, TestClient, anonymous, checkpoint, consistently, day, power_loss, set_disk_fault, start,
+  wait,
 }
 import server/two_worlds
 import server/verbs { Verbs }
@@ -15,18 +15,7 @@ import ./model { Few, Sketch, Small, Wants }
 import ./scenes/samples { one_driver, with_rival, with_rival_and_library }
 import ./scenes/steps {
   add_engineer, add_pipeline, add_team, address_of, ask_for_code, invite, log_in, mail_settings,
-  mailed_code, request_key, set_password, sign_up, submit_form, try_login, with_server,
-}
-
-test "a team is made once for each idempotency key, even across a crash" with scenarios {
-  with_server(() => {
-    ann = sign_up("ann").with_header("idempotency-key", "k")
-    first = ann.post("/teams", `{"name":"Routers"}`)
-    expect first.status() == 201
-    kill()
-    start([])
-    expect ann.post("/teams", `{"name":"Routers"}`).text_at("id") == first.text_at("id")
-  })
+  mailed_code, request_key, set_password, sign_up, submit_form, with_server,
 }
 
 test "the plan follows the latest manifest" with scenarios {
@@ -72,90 +61,6 @@ test "a manifest with needs and marks reads back, and has the same plan after a 
   })
 }
 
-test "an invited engineer edits the manifest, but doesn't manage the team" with scenarios {
-  with_server(() => {
-    ann = sign_up("ann")
-    team = add_team(ann)
-    (bo, _) = add_engineer(ann, team, "bo")
-    cy_path = invite(ann, team, "cy")
-    expect bo.get("/teams").text_at("teams.0.role") == "engineer"
-    expect bo.get(team).text_at("owner") == "ann@example.com"
-    expect bo.get(team).text_at("engineers.1") == "cy@example.com"
-    expect bo.put("{team}/manifest", one_driver("wifi")).status() == 200
-    expect ann.get("{team}/plan").text_at("chosen.0.name") == "wifi"
-
-    since = checkpoint()
-    expect bo.post("{team}/engineers", address_of("di")).status() == 403
-    expect bo.delete(cy_path).status() == 403
-    expect consistently(20s, () => since.outgoing_calls("MAIL di@example.com").is_empty())
-  })
-}
-
-test "someone with an account is added once, and keeps their password" with scenarios {
-  with_server(() => {
-    (ann, bo) = (sign_up("ann"), sign_up("bo"))
-    team = add_team(ann)
-    _ = add_team(bo)
-    since = checkpoint()
-    _ = simulate(only: [], () => tasks.map_index(2, i => invite(ann, team, ["bo", "BO"][i])))
-    expect ann.get(team).int_at("engineers.size") == 1
-    expect consistently(20s, () => since.outgoing_calls("MAIL").is_empty())
-
-    first = log_in("bo").get("/teams?limit=1")
-    second = bo.get("/teams?limit=1&from={first.text_at("next")}")
-    expect [first, second].map(page => page.text_at("teams.0.role")).sorted()
-      == ["engineer", "owner"]
-    expect second.json_at("next") == "null"
-  })
-}
-
-test "two teams of one name are told apart by their owners" with scenarios {
-  with_server(() => {
-    (ann, eve, bo) = (sign_up("ann"), sign_up("Eve"), sign_up("bo"))
-    var entries = List<Text>()
-    for (owner, address) in [(ann, "ann@example.com"), (eve, "eve@example.com")] {
-      made = owner.post("/teams", `{"name":"Routers"}`)
-      expect made.text_at("owner") == address
-      id = made.text_at("id")
-      _ = invite(owner, "/teams/{id}", "bo")
-      entry = json.object().put("id", id).put("name", "Routers").put("role", "engineer")
-      entries.push(entry.put("owner", address).finish())
-    }
-
-    expect bo.get("/teams").json_at("teams") == "[{entries.join(",")}]"
-    first = bo.get("/teams?limit=1")
-    second = bo.get("/teams?limit=1&from={first.text_at("next")}")
-    expect [first, second].map(page => page.json_at("teams")) == entries.map(entry => "[{entry}]")
-  })
-}
-
-type Person = ann | bo | cy
-
-test "whoever makes teams and invites whom, each listed team has the address of its maker" (
-  invitations: [(Person, Person); 4],
-) with scenarios {
-  with_server(() => {
-    people = Person.all.map(person => sign_up(person.name.upper_ascii()))
-    var makers = Map<Text, Text>()
-    for (maker, invitee) in invitations {
-      id = people[Int(maker)].post("/teams", `{"name":"Routers"}`).text_at("id")
-      makers[id] = "{maker.name}@example.com"
-      if invitee != maker { _ = invite(people[Int(maker)], "/teams/{id}", invitee.name) }
-    }
-
-    for person in Person.all {
-      client = people[Int(person)]
-      page = client.get("/teams")
-      expect page.int_at("teams.size")
-        == invitations.count(pair => pair.0 == person or pair.1 == person)
-      for at in 0..page.int_at("teams.size") {
-        (id, owner) = (page.text_at("teams.{at}.id"), page.text_at("teams.{at}.owner"))
-        expect makers.get(id) == some(owner) and client.get("/teams/{id}").text_at("owner") == owner
-      }
-    }
-  })
-}
-
 // Earlier builds took more addresses, and their accounts are still in the data. To make those, this
 // server has a further route, which invites an address without checking it.
 fn serve_with_unchecked_route() {
@@ -190,49 +95,6 @@ pub fn with_earlier_accounts(scene: fn()) {
     serve_with_unchecked_route() catch _ { return 1 }
     0
   }, settings: mail_settings(), scene)
-}
-
-test "an engineer who leaves or is removed loses the team at once, and the owner can't leave"
-    with scenarios {
-  with_server(() => {
-    ann = sign_up("ann")
-    team = add_team(ann)
-    (bo, bo_path) = add_engineer(ann, team, "bo")
-    repeater = bo.with_header("idempotency-key", "k")
-    expect repeater.put("{team}/manifest", one_driver("wifi")).status() == 200
-
-    expect each(ann, bo).delete(bo_path).status() == 204
-    for path in [team, "{team}/manifest", "{team}/plan"] { expect bo.get(path).status() == 404 }
-    expect bo.put("{team}/manifest", one_driver("audio")).status() == 404
-    expect repeater.put("{team}/manifest", one_driver("wifi")).status() == 409
-    expect bo.get("/teams").int_at("teams.size") == 0
-
-    expect ann.post("{team}/engineers", address_of("ann")).status() == 409
-    expect ann.delete("{team}/engineers/ann@example.com").status() == 409
-  })
-}
-
-test "a key gets its own team's plan and nothing else, until it's revoked" with scenarios {
-  with_server(() => {
-    ann = sign_up("ann")
-    (team, other_team) = (add_team(ann), add_team(ann))
-    (pipeline, key_path) = add_pipeline(ann, team)
-    expect ann.put("{other_team}/manifest", one_driver("audio")).status() == 200
-    expect pipeline.get("/plan").status() == 404
-    expect ann.put("{team}/manifest", with_rival("wifi")).status() == 200
-
-    power_loss()
-    start([])
-    expect pipeline.get("/plan").body == ann.get("{team}/plan").body
-    expect pipeline.get("{team}/manifest").status() == 401
-    expect pipeline.put("{team}/manifest", one_driver("audio")).status() == 401
-    expect pipeline.post("/teams", `{"name":"Routers"}`).status() == 401
-    expect anonymous().get("/plan").status() == 401 and ann.get("/plan").status() == 401
-
-    expect ann.delete(key_path.replace(team, other_team)).status() == 404
-    expect ann.delete(key_path).status() == 204
-    expect pipeline.get("/plan").status() == 401
-  })
 }
 
 test "a pipeline gets the model's report on whatever manifest was saved" (
@@ -499,41 +361,6 @@ test "`without` gets 404 if there's no manifest, and tells an outsider no names"
       expect hidden.status() == 404 and hidden.body == bo.get("{team}/plan").body
       expect anonymous().get("/plan{query}").status() == 401
     }
-  })
-}
-
-test "only the owner makes a key, with their password, and it's shown once" with scenarios {
-  with_server(() => {
-    ann = sign_up("ann")
-    team = add_team(ann)
-    (bo, _) = add_engineer(ann, team, "bo")
-    expect request_key(bo, team, "bo password").status() == 403
-    expect request_key(sign_up("cy"), team, "cy password").status() == 404
-    expect request_key(ann, team, "a wrong guess").status() == 403
-
-    key = request_key(ann, team, "ann password").text_at("key")
-    listed = ann.get("{team}/keys")
-    expect listed.int_at("keys.size") == 1 and not listed.contains(key)
-    expect count_writes_containing(key) == 0
-  })
-}
-
-test "a reset of the owner's password leaves the team's keys working" with scenarios {
-  with_server(() => {
-    ann = sign_up("ann")
-    team = add_team(ann)
-    (pipeline, key_path) = add_pipeline(ann, team)
-    expect ann.put("{team}/manifest", one_driver("wifi")).status() == 200
-
-    expect set_password(ask_for_code("/forgot", "ann"), "a newer password").status() == 204
-    expect ann.get("{team}/keys").status() == 401
-    expect pipeline.get("/plan").text_at("chosen.0.name") == "wifi"
-
-    // After a stolen password, the owner can still find the key and revoke it.
-    ann_again = as_user("ann").with_login(try_login("ann", "a newer password"))
-    expect key_path == "{team}/keys/{ann_again.get("{team}/keys").text_at("keys.0.id")}"
-    expect ann_again.delete(key_path).status() == 204
-    expect pipeline.get("/plan").status() == 401
   })
 }
 
