@@ -4,13 +4,13 @@ import json
 import server/access_test { Customer }
 import server/password_reset
 import server/request_search
-import server/scenarios { anonymous }
+import server/scenarios { TestClient, anonymous }
 import server/two_worlds
 import server/verbs { Verbs }
 import ./scenes/samples { one_driver, with_rival_and_library }
 import ./scenes/steps {
-  add_engineer, add_pipeline, add_team, ask_for_code, log_in, mail_settings, sign_up, submit_form,
-  with_server,
+  add_engineer, add_pipeline, add_team, as_new_owner, ask_for_code, log_in, mail_settings, sign_up,
+  submit_form, with_server,
 }
 
 // The generated tests below find each route by themselves, starting from this.
@@ -92,9 +92,14 @@ fn add_unchecked(
   })
 }
 
-pub fn with_earlier_accounts(scene: fn()) {
-  scenarios.run(() => {
-    serve_with_unchecked_route() catch _ { return 1 }
-    0
-  }, settings: mail_settings(), scene)
+// Like `with_team`, on that server.
+pub fn with_earlier_accounts(scene: fn(TestClient, Str)) {
+  scenarios.run(
+    () => {
+      serve_with_unchecked_route() catch _ { return 1 }
+      0
+    },
+    settings: mail_settings(),
+    () => as_new_owner(scene),
+  )
 }

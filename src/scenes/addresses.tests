@@ -9,13 +9,11 @@ import ../main { with_earlier_accounts }
 import ./samples { one_driver }
 import ./steps {
   add_engineer, add_team, addressee, code_mailed_to, set_password, sign_up, try_login, try_login_at,
-  with_server,
+  with_team,
 }
 
 test "a team and a login show each address in lower case" with scenarios {
-  with_server(() => {
-    ann = sign_up("ann")
-    team = add_team(ann)
+  with_team((ann, team) => {
     (_, path) = add_engineer(ann, team, "Bo")
     expect ann.get(team).text_at("engineers.0") == "bo@example.com"
     expect try_login("BO", "Bo password").text_at("email") == "bo@example.com"
@@ -40,9 +38,7 @@ fn add_earlier_engineer(owner: TestClient, team: Str, email: Str) -> TestClient 
 }
 
 test "an engineer whose address has a long s isn't mistaken for one with an s" with scenarios {
-  with_earlier_accounts(() => {
-    ann = sign_up("ann")
-    team = add_team(ann)
+  with_earlier_accounts((ann, team) => {
     (sam, _) = add_engineer(ann, team, "sam")
     eve = add_earlier_engineer(ann, team, "ſam@example.com")
     expect remove_as_shown(ann, team, 1).status() == 204
@@ -52,9 +48,7 @@ test "an engineer whose address has a long s isn't mistaken for one with an s" w
 
 test "whatever its letters, an engineer's address is shown in one spelling, which removes them"
     with scenarios {
-  with_earlier_accounts(() => {
-    ann = sign_up("ann")
-    team = add_team(ann)
+  with_earlier_accounts((ann, team) => {
     for pairs in folding_pairs().chunks(16) {
       typed = pairs.map(pair => "{pair.0}").join("")
       folded = pairs.map(pair => "{pair.1}").join("")
@@ -77,10 +71,9 @@ test "whatever its letters, an engineer's address is shown in one spelling, whic
 }
 
 test "an invitation doesn't let in someone whose mailbox is spelled alike" with scenarios {
-  with_earlier_accounts(() => {
-    (ann, bo) = (sign_up("ann"), sign_up("bo"))
+  with_earlier_accounts((ann, team) => {
+    bo = sign_up("bo")
     eve = add_earlier_engineer(bo, add_team(bo), "νικοσ@example.gr")
-    team = add_team(ann)
     _ = ann.post("{team}/engineers", addressee("νικος@example.gr"))
     expect eve.get(team).status() == 404
   })
@@ -88,9 +81,8 @@ test "an invitation doesn't let in someone whose mailbox is spelled alike" with 
 
 test "an earlier account that isn't ASCII before its @ still works, but can't be invited"
     with scenarios {
-  with_earlier_accounts(() => {
-    ann = sign_up("ann")
-    (team, other_team) = (add_team(ann), add_team(ann))
+  with_earlier_accounts((ann, team) => {
+    other_team = add_team(ann)
     spellings = ["νικοσ@example.gr", "νικος@example.gr"]
     refusal = ann.post("{other_team}/engineers", addressee(spellings[0]))
     _ = add_earlier_engineer(ann, team, spellings[0])
@@ -121,9 +113,7 @@ test "an earlier account that isn't ASCII before its @ still works, but can't be
 
 test "a sign-up or an invitation is refused unless its address is ASCII before the @"
     with scenarios {
-  with_server(() => {
-    ann = sign_up("ann")
-    team = add_team(ann)
+  with_team((ann, team) => {
     (client, path, accepted) = each((anonymous(), "/signup", 202), (ann, "{team}/engineers", 204))
     since = checkpoint()
     for email in [
@@ -151,7 +141,7 @@ test "a sign-up or an invitation is refused unless its address is ASCII before t
 // σας.gr and σασ.gr are two domains, xn--mxa8ab.gr and xn--mxa9ab.gr, though they differ only as a
 // letter's two lower cases.
 test "an invitation doesn't let in someone at another domain that's spelled alike" with scenarios {
-  with_server(() => {
+  with_team((ann, team) => {
     code = code_mailed_to("bo@xn--mxa9ab.gr", () => {
       expect anonymous().post("/signup", addressee("bo@σασ.gr")).status() == 202
     })
@@ -159,8 +149,6 @@ test "an invitation doesn't let in someone at another domain that's spelled alik
     expect set_password(code, "eve password").status() == 204
     eve = as_user("eve").with_login(try_login_at("bo@σασ.gr", "eve password"))
 
-    ann = sign_up("ann")
-    team = add_team(ann)
     _ = ann.post("{team}/engineers", addressee("bo@σας.gr"))
     expect eve.get(team).status() == 404
 
@@ -174,10 +162,9 @@ test "an invitation doesn't let in someone at another domain that's spelled alik
 }
 
 test "an invitation doesn't let in an earlier account whose domain is now refused" with scenarios {
-  with_earlier_accounts(() => {
-    (ann, bo) = (sign_up("ann"), sign_up("bo"))
+  with_earlier_accounts((ann, team) => {
+    bo = sign_up("bo")
     _ = code_mailed_to("cy@xn--mxa8ab.gr", () => invite_unchecked(bo, add_team(bo), "cy@σας.gr"))
-    team = add_team(ann)
     refusal = ann.post("{team}/engineers", addressee("cy@σασ.gr"))
     expect ann.get(team).int_at("engineers.size") == 0
     expect refusal.status() == 400 and refusal.text_at("field") == "email"
@@ -195,9 +182,8 @@ fn recipient_of(email: Str) -> Text? {
 
 test "whatever an earlier account's letters, no invitation of another mailbox lets it in"
     with scenarios {
-  with_earlier_accounts(() => {
-    ann = sign_up("ann")
-    (team, earlier_team) = (add_team(ann), add_team(ann))
+  with_earlier_accounts((ann, team) => {
+    earlier_team = add_team(ann)
     form = each("NAME@example.gr", "bo@NAME.gr")
     var tried = 0
     for at, (letter, folded) in folding_pairs() {
@@ -240,9 +226,7 @@ fn odd_addresses() -> List<Text> {
 }
 
 test "an invitation is either mailed, or refused with the field at fault" with scenarios {
-  with_server(() => {
-    ann = sign_up("ann")
-    team = add_team(ann)
+  with_team((ann, team) => {
     for email in odd_addresses() {
       since = checkpoint()
       reply = ann.post("{team}/engineers", addressee(email))

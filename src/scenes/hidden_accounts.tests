@@ -4,6 +4,7 @@ import server/scenarios { Reply, TestClient, anonymous, checkpoint, day, set_dis
 import server/two_worlds
 import ./steps {
   add_team, address_of, ask_for_code, invite, mailed_code, set_password, sign_up, with_server,
+  with_team,
 }
 
 // How far an account has got. The cases are in the order that they're set up, oldest first.
@@ -110,9 +111,9 @@ fn outcome_of(owner: TestClient, team: Str, probe: Probe, name: Str) -> (Int, In
 // A request that saved something for only some addresses would be slower for those, or fail.
 test "a slow or full disk doesn't show whether an address has an account" with scenarios {
   set_time_limit(5m)
-  with_server(() => {
-    (ann, bo) = (sign_up("ann"), sign_up("bo"))
-    (ann_team, team) = (add_team(ann), add_team(bo))
+  with_team((ann, ann_team) => {
+    bo = sign_up("bo")
+    team = add_team(bo)
     for standing in Standing.all { make_accounts(ann, ann_team, standing) }
 
     // Ann has invited each address already, and Bo none, so the same goes for the new addresses.

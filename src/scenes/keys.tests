@@ -3,13 +3,12 @@ import server/scenarios { anonymous, as_user, count_writes_containing, power_los
 import ./samples { one_driver, with_rival }
 import ./steps {
   add_engineer, add_pipeline, add_team, ask_for_code, request_key, set_password, sign_up, try_login,
-  with_server,
+  with_team,
 }
 
 test "a key gets its own team's plan and nothing else, until it's revoked" with scenarios {
-  with_server(() => {
-    ann = sign_up("ann")
-    (team, other_team) = (add_team(ann), add_team(ann))
+  with_team((ann, team) => {
+    other_team = add_team(ann)
     (pipeline, key_path) = add_pipeline(ann, team)
     expect ann.put("{other_team}/manifest", one_driver("audio")).status() == 200
     expect pipeline.get("/plan").status() == 404
@@ -30,9 +29,7 @@ test "a key gets its own team's plan and nothing else, until it's revoked" with 
 }
 
 test "only the owner makes a key, with their password, and it's shown once" with scenarios {
-  with_server(() => {
-    ann = sign_up("ann")
-    team = add_team(ann)
+  with_team((ann, team) => {
     (bo, _) = add_engineer(ann, team, "bo")
     expect request_key(bo, team, "bo password").status() == 403
     expect request_key(sign_up("cy"), team, "cy password").status() == 404
@@ -46,9 +43,7 @@ test "only the owner makes a key, with their password, and it's shown once" with
 }
 
 test "a reset of the owner's password leaves the team's keys working" with scenarios {
-  with_server(() => {
-    ann = sign_up("ann")
-    team = add_team(ann)
+  with_team((ann, team) => {
     (pipeline, key_path) = add_pipeline(ann, team)
     expect ann.put("{team}/manifest", one_driver("wifi")).status() == 200
 

@@ -5,13 +5,11 @@ import ../main
 import ./samples { one_driver }
 import ./steps {
   add_engineer, add_pipeline, add_team, address_of, invite, log_in, mail_settings, mailed_code,
-  request_key, sign_up, with_server,
+  request_key, sign_up, with_server, with_team,
 }
 
 test "a team has at most 100 keys, even if two are asked for at once" with scenarios {
-  with_server(() => {
-    ann = sign_up("ann")
-    team = add_team(ann)
+  with_team((ann, team) => {
     (_, key_path) = add_pipeline(ann, team)
     for _ in 1..99 {
       expect request_key(ann, team, "ann password").status() == 201
@@ -41,11 +39,18 @@ test "a person's 51st team is refused, but they can still be invited to one" wit
   })
 }
 
-test "one client address may sign up 60 times an hour" with scenarios {
+// Runs the server behind a proxy, and gives the scene a client at each of two addresses.
+fn with_two_addresses(scene: fn(TestClient, TestClient)) {
   proxy_settings: List<Text> = ["STET_BEHIND_PROXY=http", "HOSTS=127.0.0.1"]
   scenarios.run(main.main, settings: mail_settings() + proxy_settings, () => {
     office = anonymous().with_header("x-forwarded-for", "192.0.2.1")
     home = anonymous().with_header("x-forwarded-for", "192.0.2.2")
+    scene(office, home)
+  })
+}
+
+test "one client address may sign up 60 times an hour" with scenarios {
+  with_two_addresses((office, home) => {
     for i in 0..60 {
       expect office.post("/signup", address_of("{i}")).status() == 202
     }
@@ -76,10 +81,7 @@ test "one client address may ask for a reset 60 times an hour" with scenarios {
 
 test "a reset that's over the limit sends nothing, and another client address can still ask"
     with scenarios {
-  proxy_settings: List<Text> = ["STET_BEHIND_PROXY=http", "HOSTS=127.0.0.1"]
-  scenarios.run(main.main, settings: mail_settings() + proxy_settings, () => {
-    office = anonymous().with_header("x-forwarded-for", "192.0.2.1")
-    home = anonymous().with_header("x-forwarded-for", "192.0.2.2")
+  with_two_addresses((office, home) => {
     _ = mailed_code("ann", () => { _ = home.post("/signup", address_of("ann")) })
     wait(11m)
     since = checkpoint()
@@ -94,9 +96,9 @@ test "a reset that's over the limit sends nothing, and another client address ca
 }
 
 test "one person may invite 200 times an hour, over all of their teams" with scenarios {
-  with_server(() => {
-    (ann, bo) = (sign_up("ann"), sign_up("bo"))
-    teams = [add_team(ann), add_team(ann)]
+  with_team((ann, team) => {
+    bo = sign_up("bo")
+    teams: List<Text> = [team, add_team(ann)]
     for i in 0..200 { _ = invite(ann, teams[i % 2], "bo") }
     wait(59m)
     since = checkpoint()
@@ -125,9 +127,8 @@ fn while_open(count: Int, clients: [TestClient], method: Str, path: Str, meanwhi
 }
 
 test "one person may have 128 requests open at once" with scenarios {
-  with_server(() => {
-    (ann, bo) = (sign_up("ann"), sign_up("bo"))
-    team = add_team(ann)
+  with_team((ann, team) => {
+    bo = sign_up("bo")
     (count, status) = each((127, 200), (128, 429))
     while_open(count, [ann, log_in("ann")], "PUT", "{team}/manifest", () => {
       expect ann.get(team).status() == status
@@ -139,9 +140,8 @@ test "one person may have 128 requests open at once" with scenarios {
 }
 
 test "one team's keys may have 128 requests open at once" with scenarios {
-  with_server(() => {
-    ann = sign_up("ann")
-    (team, other_team) = (add_team(ann), add_team(ann))
+  with_team((ann, team) => {
+    other_team = add_team(ann)
     for path in [team, other_team] {
       expect ann.put("{path}/manifest", one_driver("wifi")).status() == 200
     }

@@ -5,7 +5,7 @@ import server/scenarios {
 }
 import ./steps {
   add_team, address_of, ask_for_code, code_in, invite, log_in, mailed_code, set_password, sign_up,
-  submit_form, try_login, with_server,
+  submit_form, try_login, with_server, with_team,
 }
 
 test "an account opens only by its mailed link, which works once" with scenarios {
@@ -164,9 +164,8 @@ test "the link's page sets a password, and says what went wrong" with scenarios 
 }
 
 test "a second invitation ends the first link, but not the first team's invitation" with scenarios {
-  with_server(() => {
-    ann = sign_up("ann")
-    (team, other_team) = (add_team(ann), add_team(ann))
+  with_team((ann, team) => {
+    other_team = add_team(ann)
     older = mailed_code("bo", () => { _ = invite(ann, team, "bo") })
     wait(11m)
     newer = mailed_code("bo", () => { _ = invite(ann, other_team, "bo") })
@@ -178,9 +177,7 @@ test "a second invitation ends the first link, but not the first team's invitati
 
 test "asking for a reset replaces an expired first link, and leaves their teams as they were"
     with scenarios {
-  with_server(() => {
-    ann = sign_up("ann")
-    team = add_team(ann)
+  with_team((ann, team) => {
     at_first = checkpoint()
     expired = mailed_code("bo", () => { _ = invite(ann, team, "bo") })
     first_mail = last_as_reply(at_first.outgoing_calls("MAIL"))
@@ -224,9 +221,7 @@ test "whatever came before, a reset gets anyone with an account a link that work
   history: [LinkStep; 6],
 ) with scenarios {
   set_time_limit(5m)
-  with_server(() => {
-    ann = sign_up("ann")
-    team = add_team(ann)
+  with_team((ann, team) => {
     var has_account = false, has_password = false
     var newest: Text? = none, age = 0s  // This is Bo's newest link, until he uses it.
     for step in history[..] + [:wait_minutes, :forgot, :use_link] {
@@ -264,9 +259,7 @@ test "whatever came before, a reset gets anyone with an account a link that work
 }
 
 test "an invitation outlasts a relay that's down and a power failure" with scenarios {
-  with_server(() => {
-    ann = sign_up("ann")
-    team = add_team(ann)
+  with_team((ann, team) => {
     set_peer("smtp", :down)
     _ = invite(ann, team, "bo")
     wait(1s)

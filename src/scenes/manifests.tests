@@ -4,12 +4,11 @@ import tasks
 import server/scenarios { Reply, TestClient, checkpoint }
 import ../manifest { Manifest }
 import ./samples { manifest_with, one_driver }
-import ./steps { add_team, sign_up, with_server }
+import ./steps { add_team, sign_up, with_server, with_team }
 
 test "a manifest reads back as it was saved" with scenarios {
-  with_server(() => {
-    ann = sign_up("ann")
-    path = "{add_team(ann)}/manifest"
+  with_team((ann, team) => {
+    path = "{team}/manifest"
     expect ann.get(path).status() == 404
 
     manifest = manifest_with(`{"name":"wifi","size":5000,"priority":-3,"conflicts":[]}`)
@@ -20,9 +19,8 @@ test "a manifest reads back as it was saved" with scenarios {
 }
 
 test "needs and marks read back only where they were sent" with scenarios {
-  with_server(() => {
-    ann = sign_up("ann")
-    path = "{add_team(ann)}/manifest"
+  with_team((ann, team) => {
+    path = "{team}/manifest"
     manifest = manifest_with(
       `{"name":"a","size":1,"priority":1,"conflicts":[],"needs":["b","c","b"]},`
         + `{"name":"b","size":1,"priority":1,"conflicts":[],"needs":["a"],"only_if_needed":true},`
@@ -35,9 +33,8 @@ test "needs and marks read back only where they were sent" with scenarios {
 }
 
 test "a bad manifest is refused with the field at fault, and changes nothing" with scenarios {
-  with_server(() => {
-    ann = sign_up("ann")
-    path = "{add_team(ann)}/manifest"
+  with_team((ann, team) => {
+    path = "{team}/manifest"
     expect ann.put(path, one_driver("wifi")).status() == 200
 
     good = `{"name":"a","size":1,"priority":1}`
@@ -82,9 +79,8 @@ test "a bad manifest is refused with the field at fault, and changes nothing" wi
 }
 
 test "a manifest may have 1.15 MB of JSON, and a name 200 bytes" with scenarios {
-  with_server(() => {
-    ann = sign_up("ann")
-    path = "{add_team(ann)}/manifest"
+  with_team((ann, team) => {
+    path = "{team}/manifest"
     expect ann.put(path, one_driver("wifi").pad_end(1_150_000)).status() == 200
     expect ann.put(path, one_driver("wifi").pad_end(1_150_001)).status() == 413
 
@@ -104,9 +100,8 @@ fn crowded_manifest(name_size: Int) -> Text {
 }
 
 test "a manifest of nearly 1 MB can be read, and saved again as it was read" with scenarios {
-  with_server(() => {
-    ann = sign_up("ann")
-    path = "{add_team(ann)}/manifest"
+  with_team((ann, team) => {
+    path = "{team}/manifest"
     manifest = crowded_manifest(name_size: 65)
     expect 990_000 < manifest.size <= 1_000_000
     expect ann.put(path, manifest).status() == 200
@@ -116,9 +111,8 @@ test "a manifest of nearly 1 MB can be read, and saved again as it was read" wit
 }
 
 test "a manifest that reads back at exactly 1.15 MB can be sent back" with scenarios {
-  with_server(() => {
-    ann = sign_up("ann")
-    path = "{add_team(ann)}/manifest"
+  with_team((ann, team) => {
+    path = "{team}/manifest"
     var crowded = json.decode<Manifest>(crowded_manifest(name_size: 65))
     for at in 0..1_150_000 - json.encode(crowded).size { crowded.drivers[at].size = 10 }
     manifest = json.encode(crowded)
@@ -129,9 +123,8 @@ test "a manifest that reads back at exactly 1.15 MB can be sent back" with scena
 }
 
 test "a manifest may declare 50,000 needs, counting repeats" with scenarios {
-  with_server(() => {
-    ann = sign_up("ann")
-    path = "{add_team(ann)}/manifest"
+  with_team((ann, team) => {
+    path = "{team}/manifest"
     drivers = `{"name":"a","size":1,"priority":1,"needs":["b"]},{"name":"b","size":1,"priority":1,"needs":[NEEDS"a"]}`
     most = manifest_with(drivers.replace("NEEDS", `"a",`.repeat(49_998)))
     expect ann.put(path, most).status() == 200
@@ -166,9 +159,8 @@ fn refusal_of(owner: TestClient, drivers: Str) -> Reply {
 }
 
 test "a group may have 100 drivers" with scenarios {
-  with_server(() => {
-    ann = sign_up("ann")
-    expect ann.put("{add_team(ann)}/manifest", manifest_with(chain(100))).status() == 200
+  with_team((ann, team) => {
+    expect ann.put("{team}/manifest", manifest_with(chain(100))).status() == 200
     expect refusal_of(ann, chain(101)).text_at("field") == "drivers[0].needs"
 
     // The first of these has a group of just 100.
@@ -213,9 +205,8 @@ test "a need that's the driver itself, or isn't listed, leaves the earlier plan"
 }
 
 test "a manifest is refused if it would read back too large to send" with scenarios {
-  with_server(() => {
-    ann = sign_up("ann")
-    path = "{add_team(ann)}/manifest"
+  with_team((ann, team) => {
+    path = "{team}/manifest"
     manifest = crowded_manifest(name_size: 66)
     expect manifest.size < 1_150_000
     expect ann.put(path, manifest).status() == 413
@@ -224,9 +215,8 @@ test "a manifest is refused if it would read back too large to send" with scenar
 }
 
 test "of two edits to the same revision, only one is saved" with scenarios {
-  with_server(() => {
-    ann = sign_up("ann")
-    path = "{add_team(ann)}/manifest"
+  with_team((ann, team) => {
+    path = "{team}/manifest"
     editor = ann.with_header("if-match", ann.put(path, one_driver("wifi")).header("etag"))
     statuses = simulate(
       only: [],
@@ -239,9 +229,8 @@ test "of two edits to the same revision, only one is saved" with scenarios {
 
 test "whatever fails, a manifest is saved whole, and one that was acknowledged is kept"
     with scenarios {
-  with_server(() => {
-    ann = sign_up("ann")
-    path = "{add_team(ann)}/manifest"
+  with_team((ann, team) => {
+    path = "{team}/manifest"
     expect ann.put(path, one_driver("old")).status() == 200
     reply = simulate(() => ann.put(path, one_driver("new")))
     kept = ann.get(path).text_at("drivers.0.name")

@@ -4,12 +4,10 @@ import tasks
 import server/scenarios { power_loss, start }
 import ../model { Few, Sketch, Small, Wants }
 import ./samples { with_rival }
-import ./steps { add_pipeline, add_team, sign_up, with_server }
+import ./steps { add_pipeline, with_team }
 
 test "the plan follows the latest manifest" with scenarios {
-  with_server(() => {
-    ann = sign_up("ann")
-    team = add_team(ann)
+  with_team((ann, team) => {
     expect ann.get("{team}/plan").status() == 404
     expect ann.get("{team}/plan").text_at("error") == "no_manifest"
 
@@ -25,9 +23,7 @@ test "the plan follows the latest manifest" with scenarios {
 
 test "a manifest with needs and marks reads back, and has the same plan after a restart"
     with scenarios {
-  with_server(() => {
-    ann = sign_up("ann")
-    team = add_team(ann)
+  with_team((ann, team) => {
     manifest = `{"partition_size":70,"block_size":10,"drivers":[`
       + `{"name":"iwlmvm","size":25,"priority":90,"conflicts":[],"needs":["mac80211"]},`
       + `{"name":"audio","size":30,"priority":50,"conflicts":[]},`
@@ -56,9 +52,7 @@ test "a pipeline gets the model's report on whatever manifest was saved" (
   room: Small,
   block: Few,
 ) with scenarios {
-  with_server(() => {
-    ann = sign_up("ann")
-    team = add_team(ann)
+  with_team((ann, team) => {
     (pipeline, _) = add_pipeline(ann, team)
     plain = model.valid_manifest(sketches, room, block)
     for manifest in [plain, model.valid_with_needs(sketches, wants, room, block)] {
@@ -76,9 +70,7 @@ test "a pipeline gets the model's report on whatever manifest was saved" (
 }
 
 test "a build that runs during an edit gets the whole of one plan or the other" with scenarios {
-  with_server(() => {
-    ann = sign_up("ann")
-    team = add_team(ann)
+  with_team((ann, team) => {
     (pipeline, _) = add_pipeline(ann, team)
     expect ann.put("{team}/manifest", with_rival("wifi")).status() == 200
     earlier = pipeline.get("/plan").body

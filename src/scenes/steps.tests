@@ -71,6 +71,14 @@ pub fn add_team(owner: TestClient) -> Text {
   "/teams/{id}"
 }
 
+// Runs the server, and gives the scene Ann, who is logged in, and the path of a team that she owns.
+pub fn with_team(scene: fn(TestClient, Str)) { with_server(() => as_new_owner(scene)) }
+
+pub fn as_new_owner(scene: fn(TestClient, Str)) {
+  ann = sign_up("ann")
+  scene(ann, add_team(ann))
+}
+
 // Returns the engineer's path.
 pub fn invite(owner: TestClient, team: Str, name: Str) -> Text {
   expect owner.post("{team}/engineers", address_of(name)).status() == 204

@@ -3,7 +3,9 @@ import json
 import tasks
 import server/scenarios { checkpoint, consistently, kill, start }
 import ./samples { one_driver }
-import ./steps { add_engineer, add_team, address_of, invite, log_in, sign_up, with_server }
+import ./steps {
+  add_engineer, add_team, address_of, invite, log_in, sign_up, with_server, with_team,
+}
 
 test "a team is made once for each idempotency key, even across a crash" with scenarios {
   with_server(() => {
@@ -17,9 +19,7 @@ test "a team is made once for each idempotency key, even across a crash" with sc
 }
 
 test "an invited engineer edits the manifest, but doesn't manage the team" with scenarios {
-  with_server(() => {
-    ann = sign_up("ann")
-    team = add_team(ann)
+  with_team((ann, team) => {
     (bo, _) = add_engineer(ann, team, "bo")
     cy_path = invite(ann, team, "cy")
     expect bo.get("/teams").text_at("teams.0.role") == "engineer"
@@ -36,9 +36,8 @@ test "an invited engineer edits the manifest, but doesn't manage the team" with 
 }
 
 test "someone with an account is added once, and keeps their password" with scenarios {
-  with_server(() => {
-    (ann, bo) = (sign_up("ann"), sign_up("bo"))
-    team = add_team(ann)
+  with_team((ann, team) => {
+    bo = sign_up("bo")
     _ = add_team(bo)
     since = checkpoint()
     _ = simulate(only: [], () => tasks.map_index(2, i => invite(ann, team, ["bo", "BO"][i])))
@@ -102,9 +101,7 @@ test "whoever makes teams and invites whom, each listed team has the address of 
 
 test "an engineer who leaves or is removed loses the team at once, and the owner can't leave"
     with scenarios {
-  with_server(() => {
-    ann = sign_up("ann")
-    team = add_team(ann)
+  with_team((ann, team) => {
     (bo, bo_path) = add_engineer(ann, team, "bo")
     repeater = bo.with_header("idempotency-key", "k")
     expect repeater.put("{team}/manifest", one_driver("wifi")).status() == 200

@@ -5,7 +5,7 @@ import server/scenarios { Reply, TestClient, anonymous, checkpoint }
 import ../manifest { Manifest }
 import ../model
 import ./samples { with_rival_and_library }
-import ./steps { add_pipeline, add_team, log_in, sign_up, with_server }
+import ./steps { add_pipeline, add_team, log_in, sign_up, with_server, with_team }
 
 // Whoever asks for a plan, and the route that they ask.
 data Asker { client: TestClient, path: Text }
@@ -73,9 +73,7 @@ test "the order of the excluded names makes no difference, nor does a repeat" wi
 
 test "one request's `without` changes nothing for the others, at the same time or later"
     with scenarios {
-  with_server(() => {
-    ann = sign_up("ann")
-    team = add_team(ann)
+  with_team((ann, team) => {
     revision = ann.put("{team}/manifest", five_drivers).text_at("revision")
     asker = each_asker(ann, team)
     queries = ["", "?without=audio", "?without=wifi", "?without=huge&without=wifi-old&without=huge"]
@@ -126,9 +124,8 @@ const three_drivers = `{"partition_size":100,"block_size":10,"drivers":[`
   + `{"name":"led","size":20,"priority":1}]}`
 
 test "a plan is refused if its query has any parameter but `without`" with scenarios {
-  with_server(() => {
-    (ann, bo) = (sign_up("ann"), sign_up("bo"))
-    team = add_team(ann)
+  with_team((ann, team) => {
+    bo = sign_up("bo")
     expect ann.put("{team}/manifest", three_drivers).status() == 200
     asker = each_asker(ann, team)
     for query in [
@@ -233,9 +230,8 @@ test "a driver that needs an excluded one isn't shipped" with scenarios {
 }
 
 test "`without` gets 404 if there's no manifest, and tells an outsider no names" with scenarios {
-  with_server(() => {
-    (ann, bo) = (sign_up("ann"), sign_up("bo"))
-    team = add_team(ann)
+  with_team((ann, team) => {
+    bo = sign_up("bo")
     refusal = each_asker(ann, team).get("?without=audio")
     expect refusal.status() == 404 and refusal.text_at("error") == "no_manifest"
 
