@@ -9,7 +9,7 @@ import ../main { with_earlier_accounts }
 import ./samples { one_driver }
 import ./steps {
   add_engineer, add_team, addressee, code_mailed_to, set_password, sign_up, try_login, try_login_at,
-  with_team,
+  with_server, with_team,
 }
 
 test "a team and a login show each address in lower case" with scenarios {
@@ -236,5 +236,39 @@ test "an invitation is either mailed, or refused with the field at fault" with s
         expect reply.status() == 400 and reply.text_at("field") == "email"
       }
     }
+  })
+}
+
+test "a domain with no ASCII form can sign up or be invited" with scenarios {
+  with_team((ann, team) => {
+    (client, path, accepted) = each((anonymous(), "/signup", 202), (ann, "{team}/engineers", 204))
+    expect client.post(path, addressee("bo@i❤.ws")).status() == accepted
+  })
+}
+
+test "a reset takes any address that may have an account, and no other" with scenarios {
+  with_server(() => {
+    since = checkpoint()
+    for email in ["cy", "cy@σας.gr"] {
+      refusal = anonymous().post("/forgot", addressee(email))
+      expect refusal.status() == 400 and refusal.text_at("field") == "email"
+    }
+
+    expect anonymous().post("/forgot", addressee("zoë@example.com")).status() == 202
+    expect consistently(20s, () => since.outgoing_calls("MAIL").is_empty())
+  })
+}
+
+// Rule 13 in NOTES.md makes an exception only for an invitation.
+test "an earlier account at a look-alike domain doesn't show in a sign-up or a reset"
+    with scenarios {
+  with_earlier_accounts((ann, team) => {
+    invite_unchecked(ann, team, "cy@σας.gr")
+    for path in ["/signup", "/forgot"] {
+      expect anonymous().post(path, addressee("cy@σασ.gr")).status() == 202
+    }
+
+    expect ann.post("{team}/engineers", addressee("cy@σασ.gr")).text_at("message")
+      == "email: has to have its domain in ASCII, as in xn--mxa8ab.gr"
   })
 }

@@ -1,5 +1,8 @@
 // Making, using and revoking a team's keys.
-import server/scenarios { anonymous, as_user, count_writes_containing, power_loss, start }
+import json
+import server/scenarios {
+  TestClient, anonymous, as_user, count_writes_containing, power_loss, start, wait,
+}
 import ./samples { one_driver, with_rival }
 import ./steps {
   add_engineer, add_pipeline, add_team, ask_for_code, request_key, set_password, sign_up, try_login,
@@ -56,5 +59,27 @@ test "a reset of the owner's password leaves the team's keys working" with scena
     expect key_path == "{team}/keys/{ann_again.get("{team}/keys").text_at("keys.0.id")}"
     expect ann_again.delete(key_path).status() == 204
     expect pipeline.get("/plan").status() == 401
+  })
+}
+
+// Returns the names of the fields that the list of keys has for the one at this path.
+fn listed_fields(owner: TestClient, team: Str, key_path: Str) -> List<Text> {
+  keys = json.decode<List<Map<Text, Text>>>(owner.get("{team}/keys").json_at("keys"))
+  key = keys.first_where(fields => key_path == "{team}/keys/{fields.get("id") else ""}")
+    else panic("the key isn't listed")
+  key.keys()
+}
+
+test "a key is listed with when it was last used, once it has been" with scenarios {
+  with_team((ann, team) => {
+    expect ann.put("{team}/manifest", one_driver("wifi")).status() == 200
+    (pipeline, used) = add_pipeline(ann, team)
+    (_, unused) = add_pipeline(ann, team)
+    expect listed_fields(ann, team, used) == ["id", "label", "created_at"]
+
+    expect pipeline.get("/plan").status() == 200
+    wait(2m)
+    expect listed_fields(ann, team, used) == ["id", "label", "created_at", "last_used_at"]
+    expect listed_fields(ann, team, unused) == ["id", "label", "created_at"]
   })
 }

@@ -237,3 +237,21 @@ test "whatever fails, a manifest is saved whole, and one that was acknowledged i
     expect kept == "new" or (kept == "old" and reply.end is not :status(200))
   })
 }
+
+test "If-Match is stale if there's no manifest, or the same one has been saved again"
+    with scenarios {
+  with_team((ann, team) => {
+    (path, manifest) = ("{team}/manifest", one_driver("wifi"))
+    for etag in [`"abc"`, "*"] {
+      refusal = ann.with_header("if-match", etag).put(path, manifest)
+      expect refusal.status() == 412 and refusal.text_at("error") == "stale"
+      missing = ann.get(path)
+      expect missing.status() == 404 and missing.text_at("error") == "no_manifest"
+    }
+
+    (first, second) = (ann.put(path, manifest), ann.put(path, manifest))
+    expect first.text_at("revision") != second.text_at("revision")
+    late = ann.with_header("if-match", first.header("etag")).put(path, manifest)
+    expect late.status() == 412 and late.text_at("error") == "stale"
+  })
+}

@@ -116,3 +116,51 @@ test "an engineer who leaves or is removed loses the team at once, and the owner
     expect ann.delete("{team}/engineers/ann@example.com").status() == 409
   })
 }
+
+test "a team's name has 1 to 200 bytes" with scenarios {
+  with_server(() => {
+    ann = sign_up("ann")
+    longest = "é".repeat(100)
+    expect ann.post("/teams", json.object().put("name", longest).finish()).status() == 201
+    for name in ["", "{longest}a"] {
+      refusal = ann.post("/teams", json.object().put("name", name).finish())
+      expect refusal.status() == 400 and refusal.text_at("field") == "name"
+    }
+  })
+}
+
+test "a page has 50 teams, unless it asks for 1 to 200" with scenarios {
+  with_team((ann, team) => {
+    bo = sign_up("bo")
+    for _ in 0..50 { _ = add_team(bo) }
+    _ = invite(ann, team, "bo")
+    first = bo.get("/teams")
+    expect first.int_at("teams.size") == 50
+    second = bo.get("/teams?from={first.text_at("next")}")
+    expect second.int_at("teams.size") == 1 and second.json_at("next") == "null"
+
+    for limit in ["0", "201", "x"] {
+      refusal = bo.get("/teams?limit={limit}")
+      expect refusal.status() == 400 and refusal.text_at("field") == "limit"
+    }
+  })
+}
+
+test "a removal that's refused depends only on who asks, and removes nobody" with scenarios {
+  with_server(() => {
+    (bo, cy) = (sign_up("bo"), sign_up("cy"))
+    team = add_team(bo)
+    (ann, _) = add_engineer(bo, team, "ann")
+    paths = ["cy", "nobody", "bo"].map(name => "{team}/engineers/{name}@example.com")
+
+    (outsider, unknown) = (bo.delete(paths[0]), bo.delete(paths[1]))
+    expect outsider.status() == 404 and unknown.status() == 404 and outsider.body == unknown.body
+    for path in paths {
+      refusal = ann.delete(path)
+      expect refusal.status() == 403 and refusal.text_at("error") == "owner_only"
+      expect cy.delete(path).status() == 404
+    }
+
+    expect bo.get(team).json_at("engineers") == `["ann@example.com"]`
+  })
+}

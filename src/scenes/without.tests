@@ -243,3 +243,14 @@ test "`without` gets 404 if there's no manifest, and tells an outsider no names"
     }
   })
 }
+
+test "a manifest with no drivers has an empty plan, and nothing to leave out" with scenarios {
+  with_server(() => {
+    asker = asker_for(`{"partition_size":105,"block_size":10,"drivers":[]}`)
+    plan = asker.get("")
+    expect plan.int_at("used") == 0 and plan.int_at("free") == 105
+    expect plan.json_at("chosen") == "[]" and plan.json_at("left_out") == "[]"
+    refusal = asker.get("?without=a")
+    expect refusal.status() == 400 and refusal.text_at("field") == "without"
+  })
+}
