@@ -1,9 +1,5 @@
-import ./manifest { DriverName, Priority }
+import ./driver_helpers { library, new_driver }
 import ./model { best_set, drivers_from, Few, Sketch, Small }
-
-fn new_driver(name: Str, size: ByteCount, priority: Priority, conflicts: [Str] = []) -> Driver {
-  Driver { name, size, priority, conflicts: conflicts.map(other => DriverName(other)) }
-}
 
 // Describes a plan in one line, with the chosen drivers first.
 fn outcome(
@@ -34,12 +30,6 @@ fn outcome(
   (chosen + reasons).join(", ")
 }
 
-fn needing(driver: Driver, names: [Str]) -> Driver {
-  Driver { ..driver, needs: names.map(name => DriverName(name)) }
-}
-
-fn library(driver: Driver) -> Driver { Driver { ..driver, only_if_needed: true } }
-
 test "sizes are rounded up to whole blocks" {
   for (size, rounded) in [(0, 0), (1, 512), (511, 512), (512, 512), (513, 1024)] {
     expect rounded_size(new_driver("a", size, 0), 512) == rounded
@@ -64,24 +54,32 @@ test "one higher driver beats several lower ones, and what's left is still used"
 }
 
 test "a conflict counts whichever driver declares it" {
-  expect outcome(9, 1, [new_driver("a", 1, 2, ["b"]), new_driver("b", 1, 1)])
+  expect outcome(9, 1, [new_driver("a", 1, 2, conflicts: ["b"]), new_driver("b", 1, 1)])
     == "a, b conflicts with a"
-  expect outcome(9, 1, [new_driver("a", 1, 2), new_driver("b", 1, 1, ["a"])])
+  expect outcome(9, 1, [new_driver("a", 1, 2), new_driver("b", 1, 1, conflicts: ["a"])])
     == "a, b conflicts with a"
 }
 
 test "a driver that's left out keeps nothing else out" {
-  drivers = [new_driver("a", 1, 3, ["b"]), new_driver("b", 1, 2, ["c"]), new_driver("c", 1, 1)]
+  drivers = [
+    new_driver("a", 1, 3, conflicts: ["b"]),
+    new_driver("b", 1, 2, conflicts: ["c"]),
+    new_driver("c", 1, 1),
+  ]
   expect outcome(9, 1, drivers) == "a, c, b conflicts with a"
 }
 
 test "too big comes before a conflict, and a conflict before being outranked" {
-  drivers = [new_driver("a", 9, 3, ["b", "c"]), new_driver("b", 10, 2), new_driver("c", 1, 1)]
+  drivers = [
+    new_driver("a", 9, 3, conflicts: ["b", "c"]),
+    new_driver("b", 10, 2),
+    new_driver("c", 1, 1),
+  ]
   expect outcome(9, 1, drivers) == "a, b is too big, c conflicts with a"
 }
 
 test "a lower driver is never given as the reason" {
-  drivers = [new_driver("a", 6, 3), new_driver("b", 6, 2, ["c"]), new_driver("c", 1, 1)]
+  drivers = [new_driver("a", 6, 3), new_driver("b", 6, 2, conflicts: ["c"]), new_driver("c", 1, 1)]
   expect outcome(9, 1, drivers) == "a, c, b found 3 free"
 }
 
@@ -93,13 +91,17 @@ test "a tie goes to the smaller rounded size, and then to the name" {
 
 // NOTES.md has this rule.
 test "the first of tied drivers is chosen even if it keeps out two of its own priority" {
-  drivers = [new_driver("a", 1, 5, ["b", "c"]), new_driver("b", 2, 5), new_driver("c", 2, 5)]
+  drivers = [
+    new_driver("a", 1, 5, conflicts: ["b", "c"]),
+    new_driver("b", 2, 5),
+    new_driver("c", 2, 5),
+  ]
   expect outcome(9, 1, drivers) == "a, b conflicts with a, c conflicts with a"
 }
 
 // NOTES.md has this rule.
 test "tied drivers rank by their own size, so a small one with a large need keeps out several" {
-  gpu = needing(new_driver("gpu", 10, 5), ["firmware"])
+  gpu = new_driver("gpu", 10, 5, needs: ["firmware"])
   firmware = library(new_driver("firmware", 80, 1))
   expect outcome(100, 10, [new_driver("a", 20, 5), new_driver("b", 20, 5), gpu, firmware])
     == "gpu, firmware for gpu, a found 10 free, b found 10 free"
@@ -108,46 +110,50 @@ test "tied drivers rank by their own size, so a small one with a large need keep
 // Plans from before there were needs named these rivals.
 test "of several rivals, it names the last to declare the conflict, or else the first it lists" {
   (a, b, c) = (new_driver("a", 1, 4), new_driver("b", 1, 3), new_driver("c", 1, 2))
-  d = new_driver("d", 1, 1, ["b", "c", "a"])
+  d = new_driver("d", 1, 1, conflicts: ["b", "c", "a"])
   expect outcome(9, 1, [a, b, c, d]) == "a, b, c, d conflicts with b"
-  expect outcome(9, 1, [new_driver("a", 1, 4, ["d"]), b, new_driver("c", 1, 2, ["d"]), d])
-    == "a, b, c, d conflicts with c"
+  expect outcome(9, 1, [
+    new_driver("a", 1, 4, conflicts: ["d"]),
+    b,
+    new_driver("c", 1, 2, conflicts: ["d"]),
+    d,
+  ]) == "a, b, c, d conflicts with c"
 }
 
 test "a library keeps its own rank, and ships only once a chosen driver needs it" {
-  core = library(new_driver("core", 1, 9, ["b"]))
-  a = needing(new_driver("a", 1, 1), ["core"])
+  core = library(new_driver("core", 1, 9, conflicts: ["b"]))
+  a = new_driver("a", 1, 1, needs: ["core"])
   expect outcome(9, 1, [core, a]) == "core for a, a"
   expect outcome(9, 1, [core, a, new_driver("b", 1, 5)])
     == "b, core isn't needed, a's core conflicts with b"
 }
 
 test "libraries that need each other don't ship for each other's sake" {
-  a = library(needing(new_driver("a", 1, 2), ["b"]))
-  b = library(needing(new_driver("b", 1, 1), ["a"]))
+  a = library(new_driver("a", 1, 2, needs: ["b"]))
+  b = library(new_driver("b", 1, 1, needs: ["a"]))
   expect outcome(9, 1, [a, b]) == "a isn't needed, b isn't needed"
   expect outcome(0, 1, [a, b]) == "a isn't needed, b isn't needed"
 }
 
 test "a driver's own conflict comes before that of one it needs, even one that ranks ahead" {
   drivers = [
-    new_driver("a", 1, 9, ["c"]),
-    new_driver("b", 1, 8, ["d"]),
+    new_driver("a", 1, 9, conflicts: ["c"]),
+    new_driver("b", 1, 8, conflicts: ["d"]),
     new_driver("c", 1, 7),
-    needing(new_driver("d", 1, 6), ["c"]),
+    new_driver("d", 1, 6, needs: ["c"]),
   ]
   expect outcome(9, 1, drivers) == "a, b, c conflicts with a, d conflicts with b"
 }
 
 test "a group is too big by its whole size, even if some of it is chosen" {
-  drivers = [new_driver("core", 6, 9), needing(new_driver("a", 4, 1), ["core", "core"])]
+  drivers = [new_driver("core", 6, 9), new_driver("a", 4, 1, needs: ["core", "core"])]
   expect outcome(9, 1, drivers) == "core, a is too big"
   expect outcome(10, 1, drivers) == "core, a"
 }
 
 test "an excluded driver takes no room, keeps no rival out and brings nothing in" {
   drivers = [
-    needing(new_driver("a", 6, 9, ["b"]), ["core", "fw"]),
+    new_driver("a", 6, 9, conflicts: ["b"], needs: ["core", "fw"]),
     new_driver("b", 7, 8),
     library(new_driver("core", 1, 2)),
     new_driver("fw", 2, 1),
@@ -161,8 +167,8 @@ test "being excluded comes before every other reason" {
     new_driver("a", 9, 9),
     library(new_driver("b", 1, 8)),
     new_driver("c", 10, 7),
-    new_driver("d", 0, 6, ["a"]),
-    needing(new_driver("e", 1, 5), ["b"]),
+    new_driver("d", 0, 6, conflicts: ["a"]),
+    new_driver("e", 1, 5, needs: ["b"]),
     new_driver("f", 1, 4),
   ]
   expect outcome(9, 1, drivers, ["f", "e", "d", "c", "b"])
@@ -172,9 +178,9 @@ test "being excluded comes before every other reason" {
 test "an excluded driver is never brought in, so those that need it stay out" {
   core = new_driver("core", 0, each(9, 0))
   drivers = [
-    needing(new_driver("a", 1, 5), ["b"]),
-    needing(new_driver("b", 1, 4), ["core"]),
-    each(core, library(core), needing(core, ["a"])),
+    new_driver("a", 1, 5, needs: ["b"]),
+    new_driver("b", 1, 4, needs: ["core"]),
+    each(core, library(core), Driver { ..core, needs: ["a"] }),
   ]
   expected = if core.priority == 9 {
     "core is excluded, a lacks core, b lacks core"
@@ -188,8 +194,8 @@ test "an excluded driver is never brought in, so those that need it stay out" {
 
 test "of several excluded drivers that it needs, it names the one that ranks first" {
   drivers = [
-    needing(new_driver("a", 1, 9), ["lib", "b"]),
-    library(needing(new_driver("lib", 1, 3), ["c"])),
+    new_driver("a", 1, 9, needs: ["lib", "b"]),
+    library(new_driver("lib", 1, 3, needs: ["c"])),
     new_driver("c", 1, 2),
     new_driver("b", 1, 1),
   ]

@@ -1,4 +1,5 @@
-import ./manifest { Driver, DriverName }
+import ./driver_helpers { new_driver }
+import ./manifest { Driver }
 import ./model { Few, Sketch, Small, Wants }
 
 test "a report explains each kind of reason" {
@@ -22,10 +23,6 @@ test "a report explains each kind of reason" {
       + `"explanation":"It needs 8,192 bytes, and the drivers that rank ahead of it leave 4,096."}]}`
 }
 
-fn new_driver(name: Str, size: u8, priority: u8, needs: [Str] = []) -> Driver {
-  Driver { name, size, priority, needs: needs.map(other => DriverName(other)) }
-}
-
 // Has the fields of each line that say why, and then `used`.
 fn summary(partition_size: u8, drivers: [Driver], without: [Text] = []) -> List<Text> {
   report = report_on(Manifest { partition_size, block_size: 10, drivers }, "r1", without)
@@ -42,9 +39,9 @@ fn field(name: Str, value: Text?) -> Text { " {name}={value else return ""}" }
 
 fn wireless_drivers() -> List<Driver> {
   [
-    new_driver("iwlmvm", 25, 90, ["mac80211"]),
+    new_driver("iwlmvm", 25, 90, needs: ["mac80211"]),
     new_driver("audio", 30, 50),
-    new_driver("mac80211", 21, 5, ["cfg80211"]),
+    new_driver("mac80211", 21, 5, needs: ["cfg80211"]),
     new_driver("cfg80211", 11, 5),
     new_driver("led", 20, 1),
   ]
@@ -100,9 +97,9 @@ test "a driver that needs an excluded one says which, and others have its room" 
 
 test "a shared driver takes its room once" {
   drivers = [
-    new_driver("a", 20, 9, ["core"]),
-    new_driver("b", 20, 8, ["core"]),
-    new_driver("c", 10, 7, ["core", "fw"]),
+    new_driver("a", 20, 9, needs: ["core"]),
+    new_driver("b", 20, 8, needs: ["core"]),
+    new_driver("c", 10, 7, needs: ["core", "fw"]),
     new_driver("core", 40, 1),
     new_driver("fw", 20, 0),
   ]
@@ -119,9 +116,9 @@ test "a shared driver takes its room once" {
 
 test "a conflict names the needed driver that has it, and whichever brought the rival in" {
   drivers = [
-    new_driver("gpu", 10, 9, ["drm"]),
-    Driver { ..new_driver("vesa", 10, 8), conflicts: ["drm"] },
-    new_driver("splash", 10, 7, ["vesa"]),
+    new_driver("gpu", 10, 9, needs: ["drm"]),
+    new_driver("vesa", 10, 8, conflicts: ["drm"]),
+    new_driver("splash", 10, 7, needs: ["vesa"]),
     new_driver("drm", 10, 1),
   ]
   expect summary(100, drivers) == [
@@ -135,7 +132,11 @@ test "a conflict names the needed driver that has it, and whichever brought the 
 }
 
 test "a circle ships whole or not at all" {
-  drivers = [new_driver("z", 50, 9), new_driver("x", 30, 5, ["y"]), new_driver("y", 30, 2, ["x"])]
+  drivers = [
+    new_driver("z", 50, 9),
+    new_driver("x", 30, 5, needs: ["y"]),
+    new_driver("y", 30, 2, needs: ["x"]),
+  ]
   why = "It needs 60 bytes with what it would bring in, and the drivers chosen before its turn leave 50."
   expect summary(100, drivers)
     == ["z", "x (30) outranked: {why}", "y (30) outranked: {why}", "used 50"]
