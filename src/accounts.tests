@@ -1,36 +1,30 @@
 import json
-import smtp
-import ./letters { folding_pairs }
-
-// Returns the name that a relay looks up for this domain.
-fn looked_up(domain: Str) -> Text? {
-  (try smtp.Address.parse_international("a@{domain}")).with_ascii_domain().as_str().lower_ascii()
-}
+import ./address_helpers { folding_pairs, recipient_of }
 
 test "any two addresses that could be one account have their mail sent to one domain" {
   mailbox = each("bo", "zoë")
   for (letter, folded) in folding_pairs() {
     for (one, other) in [("{letter}.gr", "{folded}.gr"), ("α{letter}.gr", "α{folded}.gr")] {
       if Email.of("{mailbox}@{one}") is not none and Email.of("{mailbox}@{other}") is not none {
-        expect looked_up(one) == looked_up(other)
+        // A domain is converted only beside a mailbox that's ASCII.
+        expect recipient_of("a@{one}") == recipient_of("a@{other}")
       }
     }
   }
 }
 
-// Returns the recipient that a relay is given, or none if a sign-up or an invitation would refuse
-// this address.
-fn recipient_of(email: Str) -> Text? {
+// Returns none if a sign-up or an invitation would refuse this address.
+fn recipient_if_accepted(email: Str) -> Text? {
   accepted = try json.try_decode<Addressee>(json.object().put("email", email).finish())
-  address = smtp.Address.parse_international(accepted.email) else panic("it can't be mailed")
-  copy address.with_ascii_domain().as_str()
+  recipient = recipient_of(accepted.email) else panic("it can't be mailed")
+  recipient
 }
 
 test "two addresses that can be invited as one account are one mailbox, but for ASCII case" {
   for (letter, folded) in folding_pairs() {
-    one = recipient_of("a{letter}@example.com") else continue
-    other = recipient_of("a{folded}@example.com") else continue
-    expect one.lower_ascii() == other.lower_ascii()
+    one = recipient_if_accepted("a{letter}@example.com") else continue
+    other = recipient_if_accepted("a{folded}@example.com") else continue
+    expect one == other
   }
 }
 
@@ -38,7 +32,7 @@ test "any mailbox that can sign up or be invited is one that a relay takes witho
   mailbox: [Char; 2],
 ) {
   domain = each("example.com", "müller.de")
-  if recipient_of("{mailbox[0]}o{mailbox[1]}@{domain}") is some(recipient) {
+  if recipient_if_accepted("{mailbox[0]}o{mailbox[1]}@{domain}") is some(recipient) {
     expect recipient.bytes.is_ascii()
   }
 }

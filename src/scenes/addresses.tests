@@ -1,10 +1,9 @@
 // Which addresses are accepted, how they're shown, and that a look-alike lets nobody in.
-import smtp
 import server/scenarios {
   Reply, TestClient, anonymous, as_user, becomes_true, checkpoint, consistently, wait,
 }
 import ../accounts
-import ../letters { folding_pairs }
+import ../address_helpers { folding_pairs, recipient_of }
 import ../main { with_earlier_accounts }
 import ./samples { one_driver }
 import ./steps {
@@ -173,11 +172,6 @@ test "an invitation doesn't let in an earlier account whose domain is now refuse
       expect ann.post("{team}/engineers", addressee("cy@xn--mxa9ab.gr")).status() == 204
     })
   })
-}
-
-// Returns the recipient that a relay is given, with its ASCII letters in lower case.
-fn recipient_of(email: Str) -> Text? {
-  (try smtp.Address.parse_international(email)).with_ascii_domain().as_str().lower_ascii()
 }
 
 test "whatever an earlier account's letters, no invitation of another mailbox lets it in"

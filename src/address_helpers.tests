@@ -1,4 +1,5 @@
-// Letters for the tests of addresses.
+// Helpers for the tests of addresses. They share no code with the checks that those test.
+import smtp
 import unicode
 
 // Each letter that has another case, with the one that it folds to.
@@ -10,4 +11,9 @@ pub fn folding_pairs() -> List<(Char, Char)> {
   }
 
   pairs
+}
+
+// Returns the recipient that a relay is given, with its ASCII letters in lower case.
+pub fn recipient_of(email: Str) -> Text? {
+  (try smtp.Address.parse_international(email)).with_ascii_domain().as_str().lower_ascii()
 }
