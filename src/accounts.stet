@@ -1,6 +1,5 @@
 // Accounts. Each is named by an email address, and gets its password only from a link that's mailed
 // there, whether its holder signed up, was invited or forgot the old one.
-import error
 import json { Json }
 import smtp
 import unicode
@@ -13,6 +12,7 @@ import server/rate
 import server/rules
 import server/saved_state { Tx }
 import server/verbs { Verbs }
+import ./refusals { bad_field }
 import ./state { database, State }
 
 // What the mailed links need from the operator. `site` is where people reach this server.
@@ -109,10 +109,7 @@ fn has_unambiguous_domain(email: Str) -> Bool {
 pub fn refuse_look_alike(everyone: Members, member_id: Str) {
   member = everyone.get(member_id) else panic("accounts are never removed")
   if not has_unambiguous_domain(member.name) {
-    fail error.with_field(
-      error.bad_request("has to have its domain in ASCII, as in xn--mxa8ab.gr"),
-      "email",
-    )
+    fail bad_field("email", "has to have its domain in ASCII, as in xn--mxa8ab.gr")
   }
 }
 

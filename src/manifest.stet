@@ -2,6 +2,7 @@
 import error
 import json { Json }
 import ./groups
+import ./refusals { bad_field }
 
 // A petabyte. Rounded up to a block it stays below 2^53, so every JSON reader gets it exactly.
 const max_bytes = 1_000_000_000_000_000
@@ -97,20 +98,15 @@ spec fn has_sound_groups(drivers: [Driver]) -> Bool {
 pub fn Manifest.validate(self) {
   claim succeeds == @meets_requirements()
 
-  if @drivers.size > max_drivers {
-    fail error.with_field(error.bad_request("can have at most 10,000 drivers"), "drivers")
-  }
+  if @drivers.size > max_drivers { fail bad_field("drivers", "can have at most 10,000 drivers") }
 
   if @drivers.sum(driver => driver.conflicts.size) > max_conflicts {
-    fail error.with_field(
-      error.bad_request("can declare at most 50,000 conflicts in all"),
-      "drivers",
-    )
+    fail bad_field("drivers", "can declare at most 50,000 conflicts in all")
   }
 
   need_count = @drivers.sum(driver => driver.needed_names().size)
   if need_count > max_needs {
-    fail error.with_field(error.bad_request("can declare at most 50,000 needs in all"), "drivers")
+    fail bad_field("drivers", "can declare at most 50,000 needs in all")
   }
 
   var names = Set<Text>()
@@ -124,9 +120,7 @@ pub fn Manifest.validate(self) {
       every earlier in 0..later { @drivers[earlier].name != @drivers[later].name }
     }
 
-    if names.has(driver.name) {
-      fail error.with_field(error.bad_request("is listed twice"), "drivers[{at}].name")
-    }
+    if names.has(driver.name) { fail bad_field("drivers[{at}].name", "is listed twice") }
 
     names.add(driver.name)
   }
@@ -155,7 +149,7 @@ pub fn Manifest.validate(self) {
 }
 
 fn names_no_other_driver(field: Str) -> error.Error {
-  error.with_field(error.bad_request("has to name another driver in the list"), field)
+  bad_field(field, "has to name another driver in the list")
 }
 
 // Fails for the first driver whose group is too large, or has two drivers that conflict.
@@ -169,13 +163,12 @@ fn validate_groups(drivers: [Driver]) {
     invariant if first_clash is some(clash) { at <= clash.at }
 
     if group.size > max_group {
-      problem = error.bad_request("makes a group of more than 100 drivers")
-      fail error.with_field(problem, "drivers[{at}].needs")
+      fail bad_field("drivers[{at}].needs", "makes a group of more than 100 drivers")
     }
 
     if first_clash is some(clash) and clash.at == at {
-      problem = rivals_in_group(drivers[clash.declarer].name, drivers[clash.rival].name)
-      fail error.with_field(problem, "drivers[{at}].needs")
+      (declarer, rival) = (drivers[clash.declarer], drivers[clash.rival])
+      fail refusals.rivals_in_group("drivers[{at}].needs", declarer.name, rival.name)
     }
   }
 
@@ -190,18 +183,6 @@ fn validate_groups(drivers: [Driver]) {
   } by {
     groups.has_members(drivers, at)
   }
-}
-
-// An error's own message is logged, so the names go beside it. `rivals_named_by` reads them back.
-fn rivals_in_group(declarer: Str, rival: Str) -> error.Error {
-  problem = error.bad_request("makes a group with two drivers that conflict")
-  error.with_sentence(problem, `{declarer} and {rival}`, [("declarer", declarer), ("rival", rival)])
-}
-
-pub fn rivals_named_by(refusal: error.Error) -> (Text, Text)? {
-  (_, values) = try refusal.sentence()
-  [("declarer", declarer), ("rival", rival)] = values else return none
-  (declarer, rival)
 }
 
 pub fn Manifest.is_valid(self) -> Bool {

@@ -10,7 +10,7 @@ test "the first driver whose group has a conflict is refused, and two rivals in 
   manifest.validate() catch refusal {
     at = first_bad else panic("a good manifest was refused")
     expect refusal.status == 400 and error.field_of(refusal) == "drivers[{at}].needs"
-    (a, b) = rivals_named_by(refusal) else panic("it names no rivals")
+    (a, b) = refusals.attached_rivals(refusal) else panic("it names no rivals")
     expect model.has_conflict(model_groups[at].filter(each => each.name == a or each.name == b))
     return
   }

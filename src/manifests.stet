@@ -8,7 +8,8 @@ import server/http { Request, Response, SignedIn }
 import server/private_rows { Private }
 import server/verbs { Verbs }
 import ./access { Viewer }
-import ./manifest { Manifest, max_json_bytes, rivals_named_by }
+import ./manifest { Manifest, max_json_bytes }
+import ./refusals { bad_field }
 import ./report { Report }
 import ./state { database, Revision, State }
 
@@ -21,7 +22,7 @@ pub fn add_routes(edit router: http.Router<Text>) {
   )
   router.with(http.Options { max_body: max_json_bytes, cpu: 1s }, group => {
     group.with_errors(
-      name_rivals,
+      refusals.reply_naming_rivals,
       inner => inner.write("PUT /teams/:team/manifest", replace_manifest),
     )
   })
@@ -65,16 +66,6 @@ fn replace_manifest(
   })
 }
 
-data Refusal is Json { error: Text, message: Text, field: Text }
-
-// Adds the names to the refusal of a group that has a conflict, in the usual form of an error.
-fn name_rivals(_: Request, failure: error.Error) -> Response {
-  (declarer, rival) = rivals_named_by(failure) else fail failure
-  message = "{failure.public_message()}: {declarer} and {rival}"
-  refusal = Refusal { error: "bad_request", message, field: error.field_of(failure) }
-  http.json(400, json.encode(refusal))
-}
-
 // `without` names the drivers to leave out of this one plan.
 data PlanQuery is http.Query { without: List<Text> = [] }
 
@@ -82,7 +73,7 @@ data PlanQuery is http.Query { without: List<Text> = [] }
 fn refuse_other_parameters(request: Request) {
   query = request.target().cut('?').1 else ""
   if url.parse_query(query).any(parameter => parameter.name != "without") {
-    fail error.with_field(error.bad_request("is the only parameter"), "without")
+    fail bad_field("without", "is the only parameter")
   }
 }
 
@@ -140,15 +131,10 @@ spec fn may_exclude(manifest: Manifest, without: [Text]) -> Bool {
 // An unlisted name may be a typo, which would ship the driver that was meant to stay out. The
 // refusal gives its position, since a message is logged.
 fn validate_without(manifest: Manifest, without: [Text]) {
-  if without.size > max_without {
-    fail error.with_field(error.bad_request("can have at most 20 values"), "without")
-  }
+  if without.size > max_without { fail bad_field("without", "can have at most 20 values") }
 
   if without.find_where(name => not manifest.drivers.any(driver => driver.name == name))
       is some(bad) {
-    fail error.with_field(
-      error.bad_request("value {bad + 1} has to name a listed driver"),
-      "without",
-    )
+    fail bad_field("without", "value {bad + 1} has to name a listed driver")
   }
 }
