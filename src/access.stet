@@ -72,3 +72,8 @@ pub fn Viewer.revision(self, state: State) -> Revision? {
   stored = try state.manifests.get(@reader.owner)
   stored.read(@reader) else panic("a manifest belongs to the team that it's saved for")
 }
+
+// The same, but fails with 404 if there's none.
+pub fn Viewer.required_revision(self, state: State) -> Revision {
+  @revision(state) else fail error.new(404, "The team has no manifest yet.", code: "no_manifest")
+}

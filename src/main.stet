@@ -18,8 +18,9 @@ import server/saved_state_disk
 import ./access
 import ./accounts { MailSettings }
 import ./keys
-import ./manifests
+import ./manifest_routes
 import ./password_page
+import ./plan_routes
 import ./privacy
 import ./report
 import ./state { database }
@@ -76,7 +77,8 @@ fn add_routes(edit router: http.Router<Text>, mail_settings: MailSettings) {
   password_page.add_routes(edit router)
   teams.add_routes(edit router)
   keys.add_routes(edit router)
-  manifests.add_routes(edit router)
+  manifest_routes.add_routes(edit router)
+  plan_routes.add_routes(edit router)
   router.health("/healthz", () => true)
 }
 

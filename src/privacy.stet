@@ -6,7 +6,8 @@ import server/http { Response, SignedIn }
 import server/members { Members }
 import server/private_rows { Private }
 import ./access
-import ./manifests
+import ./manifest_routes
+import ./plan_routes
 import ./report { Report }
 import ./state { Revision, State }
 
@@ -17,10 +18,11 @@ type Outcome = replied(Response) | planned(Report) | refused(error.Error)
 
 fn outcome_of(state: State, everyone: Members, caller: SignedIn<Text>, get: Get) -> Outcome {
   match get {
-    :manifest(team) => Outcome.replied(manifests.manifest_reply(state, caller, team))
-    :plan(team, without) => Outcome.planned(manifests.plan_reply(state, caller, team, without))
-    :plan_for_build(without) =>
-      Outcome.planned(manifests.current_plan(state, access.as_pipeline(everyone, caller), without))
+    :manifest(team) => Outcome.replied(manifest_routes.manifest_reply(state, caller, team))
+    :plan(team, without) => Outcome.planned(plan_routes.plan_reply(state, caller, team, without))
+    :plan_for_build(without) => Outcome.planned(
+      plan_routes.current_plan(state, access.as_pipeline(everyone, caller), without)
+    )
   } catch refusal {
     :refused(refusal)
   }
