@@ -91,23 +91,40 @@ spec fn has_sound_groups(drivers: [Driver]) -> Bool {
     and every at in 0..drivers.size { groups.group_of(drivers, at).size <= 100 }
 }
 
-// Fails with 400, and the field at fault, if the list is too long, its names don't add up or a
-// group isn't allowed. A conflict with an unlisted driver is refused because it may be a typo,
-// which would let the two ship together. Fails with 413 if it would read back too large to be sent
+// Fails with 400 and the field at fault, or with 413 if it would read back too large to be sent
 // again.
 pub fn Manifest.validate(self) {
   claim succeeds == @meets_requirements()
 
-  if @drivers.size > max_drivers { fail bad_field("drivers", "can have at most 10,000 drivers") }
+  validate_counts(@drivers)
+  @validate_names()
+  if count_needs(@drivers) > 0 {
+    validate_groups(@drivers)
+  } else {
+    proof groups.are_single_without_needs(@drivers)
+  }
 
-  if @drivers.sum(driver => driver.conflicts.size) > max_conflicts {
+  @validate_json_size()
+}
+
+fn validate_counts(drivers: [Driver]) {
+  if drivers.size > max_drivers { fail bad_field("drivers", "can have at most 10,000 drivers") }
+
+  if drivers.sum(driver => driver.conflicts.size) > max_conflicts {
     fail bad_field("drivers", "can declare at most 50,000 conflicts in all")
   }
 
-  need_count = @drivers.sum(driver => driver.needed_names().size)
-  if need_count > max_needs {
+  if count_needs(drivers) > max_needs {
     fail bad_field("drivers", "can declare at most 50,000 needs in all")
   }
+}
+
+fn count_needs(drivers: [Driver]) -> Int { drivers.sum(driver => driver.needed_names().size) }
+
+// A conflict with an unlisted driver is refused because it may be a typo, which would let the two
+// ship together.
+fn Manifest.validate_names(self) {
+  claim succeeds == @has_sound_names()
 
   var names = Set<Text>()
   for at, driver in @drivers {
@@ -121,7 +138,6 @@ pub fn Manifest.validate(self) {
     }
 
     if names.has(driver.name) { fail bad_field("drivers[{at}].name", "is listed twice") }
-
     names.add(driver.name)
   }
 
@@ -135,16 +151,6 @@ pub fn Manifest.validate(self) {
         is some(bad) {
       fail names_no_other_driver("drivers[{at}].needs[{bad}]")
     }
-  }
-
-  if need_count > 0 {
-    validate_groups(@drivers)
-  } else {
-    proof groups.are_single_without_needs(@drivers)
-  }
-
-  if json.encode(self).size > max_json_bytes {
-    fail error.new(413, "The manifest would read back as more than 1.15 MB.", code: "too_large")
   }
 }
 
@@ -182,6 +188,12 @@ fn validate_groups(drivers: [Driver]) {
     }
   } by {
     groups.has_members(drivers, at)
+  }
+}
+
+fn Manifest.validate_json_size(self) {
+  if json.encode(self).size > max_json_bytes {
+    fail error.new(413, "The manifest would read back as more than 1.15 MB.", code: "too_large")
   }
 }
 
