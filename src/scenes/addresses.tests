@@ -2,8 +2,8 @@
 import server/scenarios {
   Reply, TestClient, anonymous, as_user, becomes_true, checkpoint, consistently, wait,
 }
-import ../accounts
 import ../address_helpers { folding_pairs, recipient_of }
+import ../addresses { NewEmail }
 import ../main { with_earlier_accounts }
 import ./samples { one_driver }
 import ./steps {
@@ -182,9 +182,7 @@ test "whatever an earlier account's letters, no invitation of another mailbox le
     var tried = 0
     for at, (letter, folded) in folding_pairs() {
       (held, given) = (form.replace("NAME", "{letter}{at}"), form.replace("NAME", "{folded}{at}"))
-      if accounts.NewEmail.of(given) is none or recipient_of(held) == recipient_of(given) {
-        continue
-      }
+      if NewEmail.of(given) is none or recipient_of(held) == recipient_of(given) { continue }
 
       invite_unchecked(ann, earlier_team, held)
       expect ann.post("{team}/engineers", addressee(given)).status() is 204 | 400

@@ -1,4 +1,3 @@
-import json
 import ./address_helpers { folding_pairs, recipient_of }
 
 test "any two addresses that could be one account have their mail sent to one domain" {
