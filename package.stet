@@ -10,5 +10,5 @@ limits src/main.stet
   // The proofs of `State.rules` cover every change, and are about its real caller.
   nobody may use saved_state.Tx.skip_proof, saved_state.Tx.act_for
   // A code that sets a password goes only by mail. The other ways to give one out are opt-outs.
-  only src/accounts may use password_reset.mail_codes, members.allowed_by_app
+  only src/mailed_links may use password_reset.mail_codes, members.allowed_by_app
   nobody may use other opt-outs

@@ -16,8 +16,9 @@ import server/private_rows
 import server/saved_state
 import server/saved_state_disk
 import ./access
-import ./accounts { MailSettings }
+import ./accounts
 import ./keys
+import ./mailed_links { MailSettings }
 import ./manifest_routes
 import ./password_page
 import ./plan_routes
@@ -73,7 +74,8 @@ claim before report.report_on(_, _, _) inside http.run_route {
 }
 
 fn add_routes(edit router: http.Router<Text>, mail_settings: MailSettings) {
-  accounts.add_routes(edit router, mail_settings)
+  accounts.add_routes(edit router)
+  mailed_links.add_background_work(edit router, mail_settings)
   password_page.add_routes(edit router)
   teams.add_routes(edit router)
   keys.add_routes(edit router)

@@ -6,7 +6,7 @@ import server/http { Anyone, NoLimit, Request, Response }
 import server/members
 import server/page
 import server/verbs { Verbs }
-import ./accounts
+import ./mailed_links
 
 pub fn add_routes(edit router: http.Router<Text>) {
   router.read(
@@ -24,7 +24,7 @@ data Choice is http.Form { code: Text, password: account.Password }
 
 fn submit(_: Anyone<NoLimit>, request: Request, choice: Choice) -> Response {
   done = in_layout(200, "<p>Your password is set. You can now log in with it.</p>")
-  accounts.use_code(request, choice.code, choice.password, done) catch e {
+  mailed_links.use_code(request, choice.code, choice.password, done) catch e {
     match e.status {
       400 => form_page(400, e.public_message(), choice.code)
       403 => in_layout(

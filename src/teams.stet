@@ -5,8 +5,8 @@ import server/http { Created, Reply, Request, Response, SignedIn }
 import server/rate
 import server/verbs { Verbs }
 import ./access
-import ./accounts
 import ./addresses { Addressee, shown_address }
+import ./mailed_links
 import ./state { database, Role, TeamName }
 
 pub fn add_routes(edit router: http.Router<Text>) {
@@ -74,7 +74,7 @@ fn invite(caller: SignedIn<Text>, request: Request, team: Str, invitee: Addresse
   rate.enforce(invitations, caller.id)
   database.write(request, caller, (state, tx) => {
     _ = access.as_writer(state, tx, team, :manage_team)
-    id = accounts.find_or_invite(edit state, edit tx, invitee.email)
+    id = mailed_links.find_or_invite(edit state, edit tx, invitee.email)
     addresses.refuse_look_alike(tx.members, id)
     if id == tx.user_id { fail error.conflict("You own this team.", code: "is_owner") }
     state.add_engineer(team, id)
