@@ -29,7 +29,7 @@ SignUps is http.Limit { rate = rate.Rate { name: "sign_ups", n: 60, per: 1h } }
 // This and `forgot_password` reply the same whether or not the address has an account.
 fn sign_up(_: Anyone<SignUps>, request: Request, addressee: Addressee) -> Response {
   database.write(request, rules.no_caller(), (state, tx) => {
-    _ = mailed_links.find_or_invite(edit state, edit tx, addressee.email)
+    mailed_links.sign_up(edit state, edit tx, addressee.email)
     http.empty(202)
   })
 }

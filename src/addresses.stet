@@ -3,8 +3,9 @@ import json { Json }
 import smtp
 import unicode
 import server/account
-import server/members { Members }
+import server/members { Member, Members }
 import ./refusals { bad_field }
+import ./state { member_with_id }
 
 // An address that may have an account.
 pub type Email = Text
@@ -23,25 +24,24 @@ fn has_unambiguous_domain(email: Str) -> Bool {
   ascii_form(domain) == ascii_form(unicode.fold_simple(domain))
 }
 
-// An account that's older than that rule may be found by an address at another domain. Call this
-// before an invitation lets it in.
-pub fn refuse_look_alike(everyone: Members, member_id: Str) {
-  member = everyone.get(member_id) else panic("accounts are never removed")
-  if not has_unambiguous_domain(member.name) {
-    fail bad_field("email", "has to have its domain in ASCII, as in xn--mxa8ab.gr")
-  }
-}
-
 // The mailbox is a stand-in, since smtp converts a domain only beside one that's ASCII.
 fn ascii_form(domain: Str) -> Text? {
   (try smtp.Address.parse_international("a@{domain}")).with_ascii_domain().as_str().lower_ascii()
+}
+
+// An account that's older than the rule on domains may be found by an address at another domain.
+// This reads the account's own address as an `Email`, and fails as a request that sent it would.
+pub fn refuse_look_alike(found: Member) {
+  _ = json.decode<Email>(json.quote(found.name)) catch e {
+    fail bad_field("email", e.reason_as_sentence())
+  }
 }
 
 // Returns a member's address in lower case, since the spelling that it was first given in would
 // tell whoever invites them that they had an account. Folding a letter such as ſ gives another
 // account's address, so then only the ASCII letters are lowered.
 pub fn shown_address(everyone: Members, member_id: Str) -> Text {
-  member = everyone.get(member_id) else panic("accounts are never removed")
+  member = member_with_id(everyone, member_id)
   folded = unicode.fold_simple(member.name)
   is_theirs = everyone.by_name(folded) is some(found) and found.id == member_id
   if is_theirs { folded } else { member.name.lower_ascii() }

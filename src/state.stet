@@ -1,6 +1,7 @@
 // The stored data, and the rules that every change to it follows.
 import error
 import server/http
+import server/members { Member, Members }
 import server/private_rows { Private, Reader }
 import server/saved_state { Tx }
 import server/store
@@ -56,6 +57,11 @@ pub type State {
 pub State is store.Tables
 
 pub const database = saved_state.Database<State>.new()
+
+// The id has to be one that came from the data, or a signed-in caller's.
+pub fn member_with_id(everyone: Members, member_id: Str) -> Member {
+  everyone.get(member_id) else panic("accounts are never removed")
+}
 
 const max_owned_teams = 50
 const max_engineers = 1_000

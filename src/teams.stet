@@ -74,8 +74,7 @@ fn invite(caller: SignedIn<Text>, request: Request, team: Str, invitee: Addresse
   rate.enforce(invitations, caller.id)
   database.write(request, caller, (state, tx) => {
     _ = access.as_writer(state, tx, team, :manage_team)
-    id = mailed_links.find_or_invite(edit state, edit tx, invitee.email)
-    addresses.refuse_look_alike(tx.members, id)
+    id = mailed_links.invite(edit state, edit tx, invitee.email)
     if id == tx.user_id { fail error.conflict("You own this team.", code: "is_owner") }
     state.add_engineer(team, id)
     http.empty(204)

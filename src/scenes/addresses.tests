@@ -260,7 +260,9 @@ test "an earlier account at a look-alike domain doesn't show in a sign-up or a r
       expect anonymous().post(path, addressee("cy@σασ.gr")).status() == 202
     }
 
-    expect ann.post("{team}/engineers", addressee("cy@σασ.gr")).text_at("message")
+    refusal = ann.post("{team}/engineers", addressee("cy@σασ.gr"))
+    expect refusal.text_at("message")
       == "email: has to have its domain in ASCII, as in xn--mxa8ab.gr"
+    expect refusal.body == ann.post("{team}/engineers", addressee("cy@σας.gr")).body
   })
 }
