@@ -62,7 +62,7 @@ pub fn plan(manifest: Manifest, without: [Text] = []) -> Plan {
   claim every at, driver in result.drivers {
     result.ships(at)
       or driver.is_only_if_needed()
-      or result.has_unwanted_member(at)
+      or result.has_excluded_member(at)
       or not result.could_add(at, driver.priority)
   }
 
@@ -119,7 +119,10 @@ fn Plan.take_turn(edit self, turn: Int, group: [Int], edit conflicts: Conflicts)
   claim @is_tracked_by(conflicts) and conflicts.is_needed == old conflicts.is_needed
 
   spec before = self
-  if @is_chosen(turn) or @is_excluded(turn) or @drivers[turn].is_only_if_needed() { return }
+  if @is_marked_chosen(turn) or @is_marked_excluded(turn) or @drivers[turn].is_only_if_needed() {
+    return
+  }
+
   if @obstacle(turn, group, conflicts) is some(reason) {
     @outcomes[turn] = :left_out(reason)
     proof stays_right_after_leaving_out(before, self, turn, reason)
@@ -132,19 +135,19 @@ fn Plan.take_turn(edit self, turn: Int, group: [Int], edit conflicts: Conflicts)
 // Returns why the group of the driver whose turn it is can't be chosen, or none if it can.
 fn Plan.obstacle(self, turn: Int, group: [Int], conflicts: Conflicts) -> Reason? {
   proved require @is_ready_for(turn, group, conflicts) and not @drivers[turn].is_only_if_needed()
-  proved require not @is_unwanted(turn)
+  proved require not @is_excluded(turn)
   claim if result is some(reason) { @is_right_reason(turn, reason) } else { @can_join(turn) }
 
   proof groups.has_members(@drivers, turn)
   proof space_adds_up(self, turn)
   prove every at in 0..@drivers.size { @ships(at) == @is_chosen_before(turn, at) }
   prove @free == @room_at(turn)
-  prove every at in 0..@drivers.size { @is_excluded(at) == @is_unwanted(at) }
-  if group.first_where(member => @is_excluded(member)) is some(member) {
+  prove every at in 0..@drivers.size { @is_marked_excluded(at) == @is_excluded(at) }
+  if group.first_where(member => @is_marked_excluded(member)) is some(member) {
     return :needs_excluded(member)
   }
 
-  prove not @has_unwanted_member(turn)
+  prove not @has_excluded_member(turn)
   group_size = group.sum(member => @size_of(member))
   prove group_size == @group_size(turn)
   if group_size > @partition_size { return :too_big(group_size) }
@@ -159,7 +162,7 @@ fn Plan.obstacle(self, turn: Int, group: [Int], conflicts: Conflicts) -> Reason?
     }
   }
 
-  size_to_add = group.sum(member => if @is_chosen(member) { 0 } else { @size_of(member) })
+  size_to_add = group.sum(member => if @is_marked_chosen(member) { 0 } else { @size_of(member) })
   prove size_to_add == @size_to_add(turn)
   if size_to_add > @free { :outranked(size_to_add, @free) } else { none }
 }
@@ -173,7 +176,7 @@ fn Plan.choose(edit self, turn: Int, group: [Int], edit conflicts: Conflicts) {
 
   for member in group {
     spec before = self
-    if @is_chosen(member) { continue }
+    if @is_marked_chosen(member) { continue }
     @outcomes[member] = :chosen(turn)
     @free -= @size_of(member)
     conflicts.add(member, @drivers[member])
@@ -181,8 +184,13 @@ fn Plan.choose(edit self, turn: Int, group: [Int], edit conflicts: Conflicts) {
   }
 }
 
+// Each of these three has a twin in specs/planner.stet, which says why they're kept apart.
+
+// The claims' `space_of`, for a position that's in the list.
 pub fn Plan.size_of(self, at: Int) -> Int { rounded_size(@drivers[at], @block_size) }
 
-fn Plan.is_chosen(self, at: Int) -> Bool { @outcomes[at] is :chosen(_) }
+// The claims' `ships`, for a position that's in the list.
+fn Plan.is_marked_chosen(self, at: Int) -> Bool { @outcomes[at] is :chosen(_) }
 
-fn Plan.is_excluded(self, at: Int) -> Bool { @outcomes[at] is :left_out(:excluded) }
+// The claims' `is_excluded`, but read from the mark that `plan` made, without searching `without`.
+fn Plan.is_marked_excluded(self, at: Int) -> Bool { @outcomes[at] is :left_out(:excluded) }

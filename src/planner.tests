@@ -224,7 +224,7 @@ test "the plan is the best of all the sets that could ship" (
   made = plan(manifest)
   var chosen = List<Driver>()
   for at, driver in made.drivers {
-    if made.is_chosen(at) { chosen.push(driver) }
+    if made.is_marked_chosen(at) { chosen.push(driver) }
   }
 
   expect chosen.sorted_by(driver => driver.name[..]) == best_set(manifest)

@@ -174,14 +174,14 @@ test "a report on drivers with needs agrees with the model, whatever their order
 test "a report without some drivers agrees with the model, whatever the order of their names" (
   sketches: [Sketch; 8],
   wants: [Wants],
-  unwanted: [Few; 3],
+  excluded: [Few; 3],
   room: Small,
   block: Few,
 ) {
   valid = model.valid_with_needs(sketches, wants, room, block)
   manifest = Manifest { ..valid, partition_size: 2 * valid.partition_size }
   for count in [1, 3] {
-    without = model.names_at(unwanted[..count], manifest)
+    without = model.names_at(excluded[..count], manifest)
     report = report_on(manifest, "r1", without)
     model.expect_right_report(json.encode(report), manifest, without)
     expect report == report_on(manifest, "r1", without.reversed() + without)

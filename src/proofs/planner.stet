@@ -21,7 +21,7 @@ spec fn Plan.is_tracked_by(self, conflicts: Conflicts) -> Bool {
 spec fn Plan.is_right_so_far(self, turn: Int, at: Int) -> Bool {
   @has(at) and match @outcomes[at] {
     :chosen(earlier) => earlier < turn and @is_right_turn(at, earlier)
-    :left_out(reason) => if at < turn or @is_unwanted(at) {
+    :left_out(reason) => if at < turn or @is_excluded(at) {
       @is_right_reason(at, reason)
     } else {
       reason is :not_needed
@@ -65,7 +65,7 @@ spec fn Plan.space_with(self, turn: Int) -> Int {
 
 spec fn Plan.can_join(self, turn: Int) -> Bool {
   @space_with(turn) <= @partition_size
-    and not @has_unwanted_member(turn)
+    and not @has_excluded_member(turn)
     and every member in group_of(@drivers, turn) { not @is_barred(turn, member) }
 }
 
@@ -107,7 +107,7 @@ proof fn keeps_reason(before: Plan, after: Plan, at: Int, reason: Reason) {
 
   claim after.is_right_reason(at, reason)
 
-  prove after.has_unwanted_member(at) == before.has_unwanted_member(at)
+  prove after.has_excluded_member(at) == before.has_excluded_member(at)
   prove after.group_size(at) == before.group_size(at)
   prove after.size_to_add(at) == before.size_to_add(at)
   prove after.room_at(at) == before.room_at(at)
@@ -142,7 +142,7 @@ proof fn stays_right_after_leaving_out(before: Plan, after: Plan, turn: Int, rea
   prove every at in 0..after.drivers.size { after.is_right_so_far(turn + 1, at) } by {
     match after.outcomes[at] {
       :chosen(earlier) => prove after.is_right_turn(at, earlier)
-      :left_out(given) => if at <= turn or after.is_unwanted(at) {
+      :left_out(given) => if at <= turn or after.is_excluded(at) {
         keeps_reason(before, after, at, given)
       }
     }
@@ -173,7 +173,7 @@ proof fn stays_right_after_choosing(before: Plan, after: Plan, turn: Int) {
         }
 
         prove after.is_right_turn(at, turn)
-      } else if at < turn or after.is_unwanted(at) {
+      } else if at < turn or after.is_excluded(at) {
         keeps_reason(before, after, at, reason)
       }
     }
@@ -182,7 +182,7 @@ proof fn stays_right_after_choosing(before: Plan, after: Plan, turn: Int) {
 
 proof fn could_not_add(made: Plan, at: Int) {
   require made.has(at), not made.can_join(at), is_ranked(made.drivers, made.block_size)
-  require made.is_right_before(made.drivers.size), not made.has_unwanted_member(at)
+  require made.is_right_before(made.drivers.size), not made.has_excluded_member(at)
   claim not made.could_add(at, made.drivers[at].priority)
 
   priority = made.drivers[at].priority
@@ -200,7 +200,7 @@ proof fn is_finished(made: Plan) {
   claim every at, driver in made.drivers {
     made.ships(at)
       or driver.is_only_if_needed()
-      or made.has_unwanted_member(at)
+      or made.has_excluded_member(at)
       or not made.could_add(at, driver.priority)
   }
 
@@ -216,12 +216,12 @@ proof fn is_finished(made: Plan) {
   prove every at, driver in made.drivers {
     made.ships(at)
       or driver.is_only_if_needed()
-      or made.has_unwanted_member(at)
+      or made.has_excluded_member(at)
       or not made.could_add(at, driver.priority)
   } by {
     if made.outcomes[at] is :left_out(reason)
         and reason is not :not_needed
-        and not made.has_unwanted_member(at) {
+        and not made.has_excluded_member(at) {
       could_not_join(made, at, reason)
       could_not_add(made, at)
     }

@@ -48,7 +48,7 @@ test "a manifest with needs and marks reads back, and has the same plan after a 
 test "a pipeline gets the model's report on whatever manifest was saved" (
   sketches: [Sketch],
   wants: [Wants],
-  unwanted: [Few; 2],
+  excluded: [Few; 2],
   room: Small,
   block: Few,
 ) with scenarios {
@@ -57,7 +57,7 @@ test "a pipeline gets the model's report on whatever manifest was saved" (
     plain = model.valid_manifest(sketches, room, block)
     for manifest in [plain, model.valid_with_needs(sketches, wants, room, block)] {
       revision = ann.put("{team}/manifest", json.encode(manifest)).text_at("revision")
-      for without in [model.names_at(unwanted, manifest), []] {
+      for without in [model.names_at(excluded, manifest), []] {
         values = without.map(name => "without={name}")
         query: Text = if without.is_empty() { "" } else { "?{values.join("&")}" }
         for reply in [pipeline.get("/plan{query}"), ann.get("{team}/plan{query}")] {

@@ -1,4 +1,8 @@
 // What a right plan is, in the terms that the planner's claims use. None of this runs.
+//
+// `ships`, `is_excluded` and `space_of` each have a twin that the code uses. Don't merge them: a
+// slip in a shared function would change the code and its claim alike, and the proof would still
+// pass. These also take any position, where the code's panic outside the list.
 part of planner
 
 // Whether `a` ranks ahead of `b`, or level with it, which only a driver of the same name does.
@@ -23,23 +27,26 @@ pub spec fn Plan.has_needs(self) -> Bool {
   any driver in @drivers { driver.needed_names().size > 0 }
 }
 
+// The code's twin is `is_marked_chosen`.
 pub spec fn Plan.ships(self, at: Int) -> Bool { @has(at) and @outcomes[at] is :chosen(_) }
 
-spec fn Plan.is_unwanted(self, at: Int) -> Bool {
+// Whether the request named this driver. The code's twin is `is_marked_excluded`.
+spec fn Plan.is_excluded(self, at: Int) -> Bool {
   0 <= at < @drivers.size and @without.has(@drivers[at].name)
 }
 
+// A driver's rounded size. The code's twin is `size_of`.
+pub spec fn Plan.space_of(self, at: Int) -> Int {
+  if 0 <= at < @drivers.size { rounded_size(@drivers[at], @block_size) } else { 0 }
+}
+
 // Whether the request named this driver, or one that it needs.
-spec fn Plan.has_unwanted_member(self, at: Int) -> Bool {
-  any member in group_of(@drivers, at) { @is_unwanted(member) }
+spec fn Plan.has_excluded_member(self, at: Int) -> Bool {
+  any member in group_of(@drivers, at) { @is_excluded(member) }
 }
 
 spec fn Plan.is_chosen_before(self, turn: Int, at: Int) -> Bool {
   @has(at) and @outcomes[at] is :chosen(earlier) and earlier < turn
-}
-
-pub spec fn Plan.space_of(self, at: Int) -> Int {
-  if 0 <= at < @drivers.size { rounded_size(@drivers[at], @block_size) } else { 0 }
 }
 
 spec fn Plan.group_size(self, at: Int) -> Int {
@@ -68,13 +75,13 @@ spec fn Plan.is_barred(self, turn: Int, at: Int) -> Bool {
 // The reason is true, and it's the first that applies in the order of `Reason`'s cases.
 spec fn Plan.is_right_reason(self, at: Int, reason: Reason) -> Bool {
   0 <= at < @drivers.size
-    and @is_unwanted(at) == (reason is :excluded)
+    and @is_excluded(at) == (reason is :excluded)
     and (reason is :excluded or @drivers[at].is_only_if_needed() == (reason is :not_needed))
-    and (reason is :excluded | :not_needed | :needs_excluded(_) or not @has_unwanted_member(at))
+    and (reason is :excluded | :not_needed | :needs_excluded(_) or not @has_excluded_member(at))
     and match reason {
       :excluded => true
       :not_needed => true  // No chosen driver needs it, by `ships_whole_groups`.
-      :needs_excluded(member) => is_in_group(@drivers, at, member) and @is_unwanted(member)
+      :needs_excluded(member) => is_in_group(@drivers, at, member) and @is_excluded(member)
       :too_big(size) => size == @group_size(at) and size > @partition_size
       :conflict(member, rival) => @group_size(at) <= @partition_size
         and is_in_group(@drivers, at, member)
@@ -95,7 +102,7 @@ spec fn Plan.is_right_turn(self, at: Int, turn: Int) -> Bool {
   is_in_group(@drivers, turn, at)
     and @has(turn)
     and @outcomes[turn] == :chosen(turn)
-    and not @is_unwanted(at)
+    and not @is_excluded(at)
     and not @drivers[turn].is_only_if_needed()
     and (turn <= at or @drivers[at].is_only_if_needed())
     and every member in group_of(@drivers, turn) { @is_chosen_before(turn + 1, member) }
