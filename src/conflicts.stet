@@ -1,6 +1,6 @@
 // The drivers chosen so far, arranged for finding a conflict without visiting each of them.
-import ./links { Links }
 import ./manifest { Driver, DriverName }
+import ./mentions
 
 spec fn declares(drivers: [Driver], at: Int, rival: Int) -> Bool {
   0 <= at < drivers.size
@@ -19,7 +19,7 @@ pub type Conflicts {
   // for each name, a chosen driver that declares it
   barred_by: Map<DriverName, Int> = Map(),
   // for each driver, the needed drivers that declare it
-  needed_declarers: Links,
+  needed_declarers: List<List<Int>>,
   // for each needed driver, a chosen one that it declares
   declared_rival: List<Int?>,
   pub readonly drivers: ProofOnly<List<Driver>>,
@@ -79,7 +79,7 @@ pub fn Conflicts.new(drivers: [Driver], is_needed: [Bool]) -> Conflicts {
   }
 
   Conflicts {
-    needed_declarers: links.naming(drivers, lists),
+    needed_declarers: mentions.positions_naming_each(drivers, lists),
     declared_rival: List.filled(drivers.size, none),
     drivers: proof_only(drivers),
     is_needed: proof_only(is_needed),

@@ -2,8 +2,11 @@
 part proofs/groups
 
 import bitset { BitSet }
-import ./links { Links }
 import ./manifest { Driver }
+import ./mentions
+
+// The positions of its members in the list of drivers, in ascending order.
+pub type Group = List<Int>
 
 // Whether `driver` needs `other` by a chain of at most this many needs.
 spec fn needs_within(drivers: [Driver], steps: Int, driver: Driver, other: Driver) -> Bool {
@@ -32,16 +35,15 @@ pub spec fn group_of(drivers: [Driver], at: Int) -> [Int] {
   range_list(0, drivers.size).filter(member => is_in_group(drivers, at, member))
 }
 
-// Returns each driver's group, as ascending positions. One that has over `most` is cut to that
-// many.
+// Returns each driver's group. One that has over `most` members is cut to that many.
 //
 // A search from each driver could follow the same thousands of needs each time. This goes the other
 // way, from each member to the drivers that need it, and so follows each need at most `most` times.
-pub fn find(drivers: [Driver], most: Size) -> Links {
+pub fn find(drivers: [Driver], most: Size) -> List<Group> {
   claim result.size == drivers.size
   claim every at in 0..drivers.size { result[at] == group_of(drivers, at).first_items(most) }
 
-  dependents = links.naming(drivers, drivers.map(driver => driver.needed_names()))
+  dependents = mentions.positions_naming_each(drivers, drivers.map(driver => driver.needed_names()))
   var groups = List.filled(drivers.size, List<Int>())
   for member in 0..drivers.size {
     invariant groups.size == drivers.size
@@ -62,7 +64,7 @@ pub fn find(drivers: [Driver], most: Size) -> Links {
 
 // It can stop at a full group, since the groups of that driver's dependents are full too.
 fn add_member(
-  edit groups: Links,
+  edit groups: List<Group>,
   member: Int,
   dependents: [List<Int>],
   most: Size,
@@ -125,7 +127,7 @@ fn add_member(
 }
 
 // For each driver, returns whether it's in another's group.
-pub fn needed(groups: [List<Int>]) -> List<Bool> {
+pub fn needed(groups: [Group]) -> List<Bool> {
   claim result.size == groups.size
   claim every at, group in groups {
     every member in group {
@@ -160,7 +162,7 @@ pub data Clash { at: Int, declarer: Int, rival: Int }
 
 pub spec fn is_clash(
   drivers: [Driver],
-  groups: [List<Int>],
+  groups: [Group],
   at: Int,
   declarer: Int,
   rival: Int,
@@ -177,7 +179,7 @@ pub spec fn is_clash(
 //
 // Thousands of groups may share the drivers that declare most of the conflicts. So this visits each
 // conflict once, and compares the sets of groups that its two drivers are in.
-pub fn first_clash(drivers: [Driver], groups: [List<Int>]) -> Clash? {
+pub fn first_clash(drivers: [Driver], groups: [Group]) -> Clash? {
   require groups.size == drivers.size
   claim if result is some(clash) {
     is_clash(drivers, groups, clash.at, clash.declarer, clash.rival)
@@ -192,8 +194,9 @@ pub fn first_clash(drivers: [Driver], groups: [List<Int>]) -> Clash? {
   }
 
   holders = holders_of_each(groups)
+  conflicts = drivers.map(driver => driver.conflicts[..])
   var first: Clash? = none
-  for rival, declarers in links.naming(drivers, drivers.map(driver => driver.conflicts[..])) {
+  for rival, declarers in mentions.positions_naming_each(drivers, conflicts) {
     invariant if first is none {
       every at in 0..groups.size {
         every a in 0..drivers.size {
@@ -224,7 +227,7 @@ pub fn first_clash(drivers: [Driver], groups: [List<Int>]) -> Clash? {
 }
 
 // For each driver, returns the groups that it's in.
-fn holders_of_each(groups: [List<Int>]) -> List<BitSet> {
+fn holders_of_each(groups: [Group]) -> List<BitSet> {
   claim result.size == groups.size
   claim every member in 0..groups.size {
     every at: Int {

@@ -19,7 +19,7 @@ spec fn are_dependents(dependents: [List<Int>], drivers: [Driver]) -> Bool {
     }
 }
 
-spec fn grow_with_dependents(groups: [List<Int>], dependents: [List<Int>]) -> Bool {
+spec fn grow_with_dependents(groups: [Group], dependents: [List<Int>]) -> Bool {
   groups.size == dependents.size and every at in 0..groups.size {
     every other in dependents[at] {
       0 <= other < groups.size and groups[at].size <= groups[other].size

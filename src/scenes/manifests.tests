@@ -137,9 +137,9 @@ test "a manifest may declare 50,000 needs, counting repeats" with scenarios {
 fn chain(count: Int) -> Text {
   List
     .filled_by(count, i => {
-      needs: List<Text> = if i + 1 < count { ["link{i + 1}"] } else { [] }
+      needs: List<Text> = if i + 1 < count { ["driver{i + 1}"] } else { [] }
       json.object()
-        .put("name", "link{i}")
+        .put("name", "driver{i}")
         .put("size", 1)
         .put("priority", 1)
         .put("needs", needs)
@@ -164,7 +164,7 @@ test "a group may have 100 drivers" with scenarios {
     expect refusal_of(ann, chain(101)).text_at("field") == "drivers[0].needs"
 
     // The first of these has a group of just 100.
-    on_top = `{"name":"a","size":1,"priority":1,"needs":["link201"]},`
+    on_top = `{"name":"a","size":1,"priority":1,"needs":["driver201"]},`
       + `{"name":"b","size":1,"priority":1,"needs":["a"]},`
     expect refusal_of(ann, on_top + chain(300)).text_at("field") == "drivers[1].needs"
   })

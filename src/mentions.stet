@@ -1,11 +1,9 @@
-// Turns the names that drivers give each other into positions in their list.
+// Finds which drivers mention each other by name, in their needs or their conflicts.
 import ./manifest { Driver, DriverName }
 
-// For each position, some others.
-pub type Links = List<List<Int>>
-
-// For each driver, returns the positions of the lists that have its name.
-pub fn naming(drivers: [Driver], lists: [[DriverName]]) -> Links {
+// For each driver, returns the positions of the lists that have its name. So given every driver's
+// needs, it returns each one's dependents.
+pub fn positions_naming_each(drivers: [Driver], lists: [[DriverName]]) -> List<List<Int>> {
   claim result.size == drivers.size
   claim every at, sources in result {
     every source in sources {
