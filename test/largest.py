@@ -105,6 +105,20 @@ def rivals_by_name(manifest):
     return rivals
 
 
+def groups_by_name(manifest):
+    needs = {driver["name"]: set(driver.get("needs", [])) for driver in manifest["drivers"]}
+    groups = {}
+    for name in sorted(needs, key=lambda name: -len(needs[name])):
+        group, waiting = {name}, [name]
+        while waiting:
+            for other in needs[waiting.pop()] - group:
+                if other not in groups:
+                    waiting.append(other)
+                group |= groups.get(other, {other})
+        groups[name] = group
+    return groups
+
+
 def check_plan(manifest, plan):
     """Checks the plan against the rules in SPEC.md."""
     partition = manifest["partition_size"]
@@ -121,38 +135,86 @@ def check_plan(manifest, plan):
         )
 
 
-def check_reasons(manifest, plan):
-    """Checks the order of the plan's lists, and each reason, against README.md."""
+def left_out(reason, explanation, **fields):
+    return {"reason": reason, "explanation": explanation} | fields
+
+
+def needs_phrase(size, own_size, if_more):
+    phrase = "It needs 1 byte" if size == 1 else f"It needs {size:,} bytes"
+    return phrase if size == own_size else f"{phrase} {if_more}"
+
+
+def left_out_by_conflict(name, member, rival, bringer):
+    """`member` is the one of the driver's group that has the conflict."""
+    if member == name:
+        subject, origin, fields = "It", "ranks ahead of it", {}
+    else:
+        subject, origin, fields = f"It needs {member}, which", "was chosen earlier", {"through": member}
+    if bringer != rival:
+        origin = f"{bringer} brought in"
+    why = f"{subject} can't ship with {rival}, which {origin}."
+    return left_out("conflict", why, conflicts_with=rival, **fields)
+
+
+def check_turns(manifest, plan, without=frozenset()):
+    """Plays each turn as README.md describes it, and compares whole lines. Returns the reasons."""
     partition = manifest["partition_size"]
     rounded, rivals = rounded_sizes(manifest), rivals_by_name(manifest)
-    chosen, left_out = iter(plan["chosen"]), iter(plan["left_out"])
-    ahead, room = set(), partition
+    groups = groups_by_name(manifest)
+    ranked = sorted(manifest["drivers"], key=lambda d: (-d["priority"], rounded[d["name"]], d["name"]))
+    rank = {driver["name"]: at for at, driver in enumerate(ranked)}
+    has_needs = any(driver.get("needs") for driver in ranked)
+    earlier = "chosen before its turn" if has_needs else "that rank ahead of it"
 
-    def rank(driver):
-        return -driver["priority"], rounded[driver["name"]], driver["name"]
-
-    for driver in sorted(manifest["drivers"], key=rank):
-        name, size = driver["name"], rounded[driver["name"]]
-        expected = {"name": name, "priority": driver["priority"], "rounded_size": size}
-        if size <= room and not rivals[name] & ahead:
-            assert next(chosen) == expected
-            ahead.add(name)
-            room -= size
+    # Any chosen rival may be named, so the replay takes the plan's, and checks that it's one.
+    named_rivals = {line["name"]: line.get("conflicts_with") for line in plan["left_out"]}
+    turn_of, reasons, barred, room = {}, {}, set(), partition
+    for driver in ranked:
+        name, group = driver["name"], groups[driver["name"]]
+        if name in turn_of:
             continue
-
-        line = next(left_out)
-        if size > partition:
-            expected["reason"] = "too_big"
-            why = f"It needs {size:,} bytes, and the whole partition has {partition:,}."
-        elif rivals[name] & ahead:
-            assert line["conflicts_with"] in rivals[name] & ahead
-            expected |= {"reason": "conflict", "conflicts_with": line["conflicts_with"]}
-            why = f"It can't ship with {line['conflicts_with']}, which ranks ahead of it."
+        missing = [member for member in group if member not in turn_of]
+        whole, rest = (sum(rounded[member] for member in part) for part in (group, missing))
+        if name in without:
+            reasons[name] = left_out("excluded", "This request asked to leave it out.")
+        elif driver.get("only_if_needed"):  # A later turn may still bring it in.
+            why = "It ships only if needed, and no chosen driver needs it."
+            reasons[name] = left_out("not_needed", why)
+        elif group & without:
+            member = min(group & without, key=rank.get)
+            why = f"It needs {member}, which this request asked to leave out."
+            reasons[name] = left_out("needs_excluded", why, through=member)
+        elif whole > partition:
+            needs = needs_phrase(whole, rounded[name], "with its dependencies")
+            reasons[name] = left_out("too_big", f"{needs}, and the whole partition has {partition:,}.")
+        elif group & barred:
+            member = name if name in barred else min(group & barred, key=rank.get)
+            rival = named_rivals[name]
+            assert rival in rivals[member] and rival in turn_of, (name, rival)
+            reasons[name] = left_out_by_conflict(name, member, rival, turn_of[rival])
+        elif rest > room:
+            needs = needs_phrase(rest, rounded[name], "with what it would bring in")
+            reasons[name] = left_out("outranked", f"{needs}, and the drivers {earlier} leave {room:,}.")
         else:
-            expected["reason"] = "outranked"
-            why = f"It needs {size:,} bytes, and the drivers that rank ahead of it leave {room:,}."
-        assert line == expected | {"explanation": why}, line
-    assert plan["free"] == room
+            turn_of |= dict.fromkeys(missing, name)
+            barred.update(*(rivals[member] for member in missing))
+            room -= rest
+
+    expected = {"chosen": [], "left_out": []}
+    for driver in ranked:
+        name = driver["name"]
+        line = {"name": name, "priority": driver["priority"], "rounded_size": rounded[name]}
+        if name not in turn_of:
+            expected["left_out"].append(line | reasons[name])
+        elif turn_of[name] == name:
+            expected["chosen"].append(line)
+        else:
+            expected["chosen"].append(line | {"needed_by": turn_of[name]})
+    for part, lines in expected.items():
+        for found, wanted in itertools.zip_longest(plan[part], lines):
+            assert found == wanted, (found, wanted)
+    assert (plan["used"], plan["free"]) == (partition - room, room)
+    return {line["reason"] for line in plan["left_out"]}
 
 
 def test_largest_plans():
@@ -175,7 +237,7 @@ def test_largest_plans():
             with ThreadPoolExecutor(8) as builds:
                 plans = list(builds.map(lambda _: call(200, "GET", "/plan", token=key), range(8)))
             check_plan(manifest, plans[0])
-            check_reasons(manifest, plans[0])
+            check_turns(manifest, plans[0])
             assert all(plan == plans[0] for plan in plans)
 
         # The manifest and the key are really on the disk.
@@ -247,62 +309,6 @@ def longest_explanations():
         new_driver(rival),
         new_driver(bringer, 1, needs=[rival]),
     ]
-
-
-def groups_by_name(manifest):
-    needs = {driver["name"]: set(driver.get("needs", [])) for driver in manifest["drivers"]}
-    groups = {}
-    for name in sorted(needs, key=lambda name: -len(needs[name])):
-        group, waiting = {name}, [name]
-        while waiting:
-            for other in needs[waiting.pop()] - group:
-                if other not in groups:
-                    waiting.append(other)
-                group |= groups.get(other, {other})
-        groups[name] = group
-    return groups
-
-
-def check_turns(manifest, plan, without=frozenset()):
-    """Plays each turn as README.md describes it, and checks every line. Returns the reasons."""
-    rounded, rivals = rounded_sizes(manifest), rivals_by_name(manifest)
-    groups = groups_by_name(manifest)
-    ranked = sorted(manifest["drivers"], key=lambda d: (-d["priority"], rounded[d["name"]], d["name"]))
-    left_out = {line["name"]: line for line in plan["left_out"]}
-    turn_of, barred, room = {}, set(), manifest["partition_size"]
-    for driver in ranked:
-        name, group = driver["name"], groups[driver["name"]]
-        if name in without:
-            assert left_out[name]["reason"] == "excluded", left_out[name]
-            continue
-        if name in turn_of or driver.get("only_if_needed"):
-            continue
-        missing = [member for member in group if member not in turn_of]
-        whole, rest = (sum(rounded[member] for member in part) for part in (group, missing))
-        line = left_out.get(name)
-        if group & without:
-            assert line["reason"] == "needs_excluded" and line["through"] in group & without, line
-        elif whole > manifest["partition_size"]:
-            assert line["reason"] == "too_big" and f"needs {whole:,} " in line["explanation"], line
-        elif group & barred:
-            member, rival = line.get("through", name), line["conflicts_with"]
-            assert line["reason"] == "conflict" and (member == name) == (name in barred), line
-            assert member in group and rival in rivals[member], line
-            assert rival in line["explanation"] and turn_of[rival] in line["explanation"], line
-        elif rest > room:
-            assert line["reason"] == "outranked" and f"needs {rest:,} " in line["explanation"], line
-            assert line["explanation"].endswith(f"leave {room:,}."), line
-        else:
-            turn_of |= dict.fromkeys(missing, name)
-            barred.update(*(rivals[member] for member in missing))
-            room -= rest
-
-    names = [driver["name"] for driver in ranked]
-    chosen = [(line["name"], line.get("needed_by", line["name"])) for line in plan["chosen"]]
-    assert chosen == [(name, turn_of[name]) for name in names if name in turn_of]
-    assert list(left_out) == [name for name in names if name not in turn_of]
-    assert plan["free"] == room
-    return {line["reason"] for line in plan["left_out"]}
 
 
 def within(seconds, *request, **options):
