@@ -3,6 +3,7 @@
 
 It starts in an empty folder, with the program's path in PROGRAM, and its port in PORT and URL.
 """
+import contextlib
 import itertools
 import json
 import os
@@ -27,14 +28,20 @@ PASSWORD = "a long password"
 LARGEST_SHAPES = [(2_480, 200, 1), (250, 19, 200), (MAX_DRIVERS, 7, 5)]
 
 
-def start(**settings):
+@contextlib.contextmanager
+def running_server(**settings):
+    """Starts the server, and kills it at the end of the block, as a crash would."""
     settings |= {"SMTP": "log", "MAIL_FROM": "planner@example.com", "PUBLIC_URL": URL}
     with open("log", "a") as log:
         server = subprocess.Popen(
             [os.environ["PROGRAM"]], env=os.environ | settings, stdout=subprocess.PIPE, stderr=log
         )
-    assert server.stdout.readline().startswith(b"ready"), "the server didn't start"
-    return server
+    try:
+        assert server.stdout.readline().startswith(b"ready"), "the server didn't start"
+        yield server
+    finally:
+        server.kill()
+        server.wait()
 
 
 def encode(value):
@@ -218,8 +225,7 @@ def check_turns(manifest, plan, without=frozenset()):
 
 
 def test_largest_plans():
-    server = start()
-    try:
+    with running_server():
         token = sign_up("ann")
         team = add_team(token)
         new_key = {"label": "CI", "password": PASSWORD}
@@ -240,16 +246,12 @@ def test_largest_plans():
             check_turns(manifest, plans[0])
             assert all(plan == plans[0] for plan in plans)
 
-        # The manifest and the key are really on the disk.
-        server.kill()
-        server.wait()
-        server = start()
+    # The manifest and the key are really on the disk.
+    with running_server() as server:
         assert call(200, "GET", "/plan", token=key) == plans[0]
 
         server.terminate()
         assert server.wait(30) == 0, "the server didn't stop cleanly"
-    finally:
-        server.kill()
 
 
 def short_names():
@@ -320,8 +322,7 @@ def within(seconds, *request, **options):
 
 
 def test_largest_groups():
-    server = start(DATA="groups")
-    try:
+    with running_server(DATA="groups"):
         token = sign_up("cy")
         team = add_team(token)
         all_reasons = {"not_needed", "too_big", "conflict", "outranked"}
@@ -348,8 +349,6 @@ def test_largest_groups():
         ]
         refusal = within(5, 400, "PUT", f"{team}/manifest", manifest, token)
         assert refusal["field"] == "drivers[0].needs"
-    finally:
-        server.kill()
 
 
 def lengthen_names(drivers, names):
@@ -363,8 +362,7 @@ def lengthen_names(drivers, names):
 
 
 def test_largest_exclusions():
-    server = start(DATA="exclusions")
-    try:
+    with running_server(DATA="exclusions"):
         token = sign_up("di")
         team = add_team(token)
         key = call(201, "POST", f"{team}/keys", {"label": "CI", "password": PASSWORD}, token)["key"]
@@ -388,13 +386,10 @@ def test_largest_exclusions():
             refusal = within(1, 400, "GET", f"{path}?{'without&' * 4_000}x", token=sender)
             assert refusal["message"] == "without: is the only parameter"
             assert within(5, 200, "GET", f"{path}?{'&' * 19_000}{query}", token=sender) == plan
-    finally:
-        server.kill()
 
 
 def test_longest_list_of_teams():
-    server = start(DATA="teams")
-    try:
+    with running_server(DATA="teams"):
         token, owners = sign_up("fay"), {}
         for name in (f"owner{at}-".ljust(64, "x") for at in range(MAX_PAGE // MAX_TEAMS)):
             owner = sign_up(name)
@@ -404,15 +399,12 @@ def test_longest_list_of_teams():
 
         page = within(1, 200, "GET", f"/teams?limit={MAX_PAGE}", token=token)
         assert {f"/teams/{team['id']}": team["owner"] for team in page["teams"]} == owners
-    finally:
-        server.kill()
 
 
 def test_room_for_others():
     """Accounts that save more JSON than the server has memory still leave room for the next."""
     small = {"DATA": "small", "STET_MEMORY": "128M"}
-    server = start(**small)
-    try:
+    with running_server(**small):
         saved, saved_bytes = [], 0
         for at, shape in enumerate(LARGEST_SHAPES):
             token, manifest = sign_up(f"eve{at}"), random_manifest(*shape)
@@ -423,17 +415,13 @@ def test_room_for_others():
             saved_bytes += MAX_TEAMS * len(encode(manifest))
         assert saved_bytes > 128 << 20
 
-        # It starts again in that much memory too.
-        server.kill()
-        server.wait()
-        server = start(**small)
+    # It starts again in that much memory too.
+    with running_server(**small):
         for token, team, manifest in saved:
             check_plan(manifest, call(200, "GET", f"{team}/plan", token=token))
 
         token = sign_up("bo")
         call(200, "PUT", f"{add_team(token)}/manifest", manifest, token)
-    finally:
-        server.kill()
 
 
 test_largest_plans()
