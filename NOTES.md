@@ -10,7 +10,7 @@ There are none.
 3. A driver that's left out, unless it's `only_if_needed`, couldn't be added with its group even if every
    lower-priority driver were taken out. One that was brought in counts at the priority of the driver
    that brought it. The rule excepts a driver that the request excluded, and one that needs such a
-   driver. This is how SPEC.md's last rule now reads.
+   driver. This extends SPEC.md's last rule.
 4. Every driver is either chosen or left out with a reason, and the reason is true.
 5. Only a team's own people and keys see its drivers, and only its people change them.
 6. Only a team's owner lets people in or makes keys. Someone who was removed, or a key that was
@@ -29,71 +29,72 @@ There are none.
     400, as one of `cy@σασ.gr` does if `cy@σας.gr` has an account.
 
 ## Other rules
-- A larger number is a higher priority.
-- Of two drivers with the same priority, the smaller rounded size goes first, and then the name. The
-  planner doesn't search among tied drivers: if two conflict, the first wins, even if the other would
-  have let more drivers in. A team that cares should give them different priorities.
-- Tied drivers rank by their own rounded size, and not their group's, so a small one with large needs
-  can keep out several others.
-- A team has one partition, with one list of drivers. Someone who builds several images makes a team
-  for each.
-- Anyone who can read mail at their address may sign up and make teams. Nothing limits the total that's
-  stored, and an account can save about 50 MB.
-- A manifest is refused if it lists a name twice, or has a conflict that doesn't name another of its
-  drivers, since a typo there would let two drivers ship together. Names are compared exactly.
-- A need that doesn't name another listed driver is refused, with the field `drivers[I].needs[K]`.
-  Circles and repeated entries are allowed.
+
+### Plans
+- The planner doesn't search among drivers of one priority, and ranks each by its own rounded size and
+  not its group's. So the first may keep out several others, by its conflicts or by what it needs. A team
+  that cares should give them different priorities.
+- If several chosen drivers keep one out, `conflicts_with` names just one of them, which needn't be the
+  highest. If several of the drivers that it needs have a conflict, or are excluded, `through` names the
+  one that ranks first.
+- A block size needn't divide the partition's size. `free` then includes the partial block at the end,
+  which no driver can use.
+- A team with no manifest has no plan: it gets 404 `no_manifest`, so a build fails rather than ship with
+  no drivers.
+- In `without`, a + is a space, a comma is part of the name, and repeats count toward the 20. A bad query
+  gets 400 with the field `without`. A 404 comes first, unless a value can't be decoded, or a parameter's
+  decoded name isn't exactly `without`. A stray & isn't a parameter.
+
+### Manifests
+- A manifest is refused if it lists a name twice, or has a conflict or a need that doesn't name another
+  of its drivers. Names are compared exactly, and the field is the entry's, as in `drivers[I].needs[K]`.
+  Circles of needs and repeated entries are allowed.
 - A group that has more than 100 drivers, or two that conflict, is refused, even if it's that of an
   `only_if_needed` driver. The field is `drivers[I].needs`, for the first driver in the list whose group
   has either fault. The message names two that conflict, unless the group is also too large.
 - A manifest has at most 10,000 drivers, 50,000 declared conflicts and 50,000 declared needs, counting
-  repeats. A name has 1 to 200 bytes. Sizes go from 0 to 10^15, and priorities from -10^15 to 10^15.
-- A manifest has at most 1.15 MB of JSON, both as it's sent and as it reads back, which is with no
-  spaces and with `conflicts` on every driver. One that's sent in 1 MB always fits.
-- `needs` and `only_if_needed` read back only on the drivers that they were sent with. Neither may be null.
+  repeats. A name has 1 to 200 bytes. Sizes go from 0 to 10^15, block sizes from 1 to 10^15, and priorities
+  from -10^15 to 10^15.
+- A manifest reads back with no spaces, with `conflicts` on every driver, and with `needs` and
+  `only_if_needed` only where they were sent. Neither of those may be null. It has at most 1.15 MB of JSON,
+  both as it's sent and as it reads back, and one that's sent in 1 MB always fits.
+- Only the latest manifest is kept. Each save has a new revision, even if nothing has changed, and any
+  If-Match gets 412 `stale` while there's no manifest.
 - 6,000 drivers in groups of up to 40 are saved or planned in under a second, and no manifest within
   the limits takes five.
-- A block size is any number from 1 to 10^15, and needn't divide the partition's size. `free` then
-  includes the partial block at the end, which no driver can use.
-- If several chosen drivers keep one out, `conflicts_with` names just one of them, which needn't be
-  the highest. If several of the drivers that it needs have a conflict, `through` names the one that
-  ranks first. So it does if several of them are excluded.
-- A driver that needs an excluded one is left out as `needs_excluded`, however high its priority.
-- An excluded driver brings nothing in. What it needs still has its own turn, or is `not_needed`.
-- `without` gets 400 if a value isn't exactly a listed driver's name, or there are more than 20, counting
-  repeats. The 404 for someone else's team or for no manifest comes first, unless a value can't be decoded.
-- In `without`, a + is a space and a comma is part of the name.
-- On a plan route, a parameter whose decoded name isn't exactly `without` gets 400 with the field
-  `without`, ahead of any 404. An empty query or a stray & is fine. Other routes ignore what they don't know.
-- A team with no manifest has no plan: it gets 404 `no_manifest`, so a build fails rather than ship
-  with no drivers. Only the latest manifest is kept.
+
+### Teams and keys
 - Someone else's team gets 404, as if it didn't exist.
-- A person owns at most 50 teams, and may be an engineer in any number. A team has at most 1,000
-  engineers and 100 keys.
+- A person owns at most 50 teams, and may be an engineer in any number. A team has a name of 1 to 200
+  bytes, and at most 1,000 engineers and 100 keys. A page of teams has 50, unless `limit` asks for 1 to 200.
 - A team's owner can't leave or be replaced. Teams and accounts can't be renamed or deleted.
-- An invited person is in the team at once. If they already have a password they get no mail, and
-  find the team in their list. Addresses are compared without case, and shown in lower case. In one
-  that has a long s (ſ) or a Kelvin sign, that's true only of the ASCII letters.
-- An address is refused if no relay could be sent mail for it, as when it has a % or a !.
-- A domain with no ASCII form, as in `bo@i❤.ws`, is accepted, and its mail needs a relay with SMTPUTF8.
-- An address is refused if ignoring case would change its domain, as it does for a final ς. Its
-  ASCII form, which begins with xn--, is accepted, and is a separate account from any other form.
-- Signing up with an address that has a password sends nothing.
+- Once someone has left or been removed from any team, a repeat of any earlier write of theirs, with
+  its idempotency key, gets 409 `already_done` and isn't done again.
+- Neither a removal nor a reset revokes a key, so builds keep running. The owner should replace the keys
+  that a removed engineer had seen, and after a stolen password should check the keys and the engineers.
+- A listed key has `last_used_at` once it has been used, which can be two minutes behind.
+
+### Addresses
+- Addresses are compared without case, and shown in lower case. In one that has a long s (ſ) or a Kelvin
+  sign, that's true only of the ASCII letters.
+- An address is refused if no relay could be sent mail for it, as when it has a % or a !, or if ignoring
+  case would change its domain, as it does for a final ς. A domain's ASCII form, which begins with xn--, is
+  accepted, and is a separate account from any other form. A domain with no ASCII form, as in `bo@i❤.ws`,
+  is accepted, and its mail needs a relay with SMTPUTF8.
+
+### Links and sessions
+- Someone with no password gets a first link by signing up, being invited or asking for a reset, even once
+  the last has expired, and is still in their teams. Someone with a password gets no mail for a sign-up or
+  an invitation. A reset for an address with no account sends nothing, and makes none.
+- A first link lasts a week, and a reset link an hour. A newer link ends the older one. Asking again
+  within ten minutes sends nothing, unless the link has been used.
+- A person has at most 20 sessions. A further login ends the one that was used least recently, and a reset
+  ends them all. A read that began before a logout or a reset may still finish, up to about three seconds later.
 - A reply's timing needn't entirely hide who has an account. Each sign-up, reset and invitation waits for
   the disk once, whatever the address, but making an account takes about 0.1 ms longer, which many tries
   could show.
-- A first link lasts a week, and a reset link an hour. A newer link ends the older one. Asking again
-  within ten minutes sends nothing, unless the link has been used.
-- Someone with no password gets a new first link by signing up, being invited or asking for a reset, even
-  once the last has expired, and is still in their teams. A reset for an address with no account sends
-  nothing, and makes none.
-- A reset ends the person's sessions, but not their teams' keys, so builds keep running. After a
-  stolen password, the owner should check the lists of keys and of engineers.
-- A person has at most 20 sessions. A further login ends the one that was used least recently.
-- A read that began before a logout or a reset may still finish, up to about three seconds later.
-- Once someone has left or been removed from any team, a repeat of any earlier write of theirs, with
-  its idempotency key, gets 409 `already_done` and isn't done again.
-- Removing an engineer doesn't revoke any key, so the owner should replace those that they had seen.
+
+### Rates
 - One client address may sign up 60 times an hour, and may ask for 60 resets at once, of which it gets one
   back each minute. One person may invite 200 times an hour. One person, or one team's keys, may have 128
   requests open at once. Past those, a request gets 429.

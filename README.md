@@ -103,9 +103,9 @@ driver's name in `needed_by`. A driver that's left out gets the first of these r
 ## Leaving a driver out of one build
 
 Either plan route takes up to 20 values of `without`, as in `/plan?without=wifi&without=audio`. Each is
-a listed driver's exact name, percent-encoded. Those drivers are *excluded* from that one plan, so others
-can have their room, and their rivals can ship. **Any driver that needs one of them is left out too,**
-however high its priority.
+a listed driver's exact name, percent-encoded. Those drivers are *excluded* from that one plan, so they
+bring nothing in, others can have their room, and their rivals can ship. **Any driver that needs one of
+them is left out too,** however high its priority.
 
 Nothing is saved, and `revision` is still the manifest's. A name that isn't listed gets 400, and so does
 any other parameter, such as `without[]`.
