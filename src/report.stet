@@ -73,6 +73,8 @@ fn report_of(plan: Plan, revision: Str) -> Report {
   for at, outcome in plan.outcomes {
     invariant chosen.size == chosen_before(plan, at).size
       and left_out.size == left_out_before(plan, at).size
+
+    // Each chosen line so far describes the chosen driver at the same position.
     invariant every i in 0..chosen.size { chosen[i].describes(plan, chosen_before(plan, at)[i]) }
 
     // The left-out lines keep step with their drivers, as the chosen ones do.
