@@ -170,7 +170,7 @@ of the disk.
 keys, and don't say that a request can't panic or run out of time.
 
 **The plan is right,** for every manifest that can be saved and any `without`.
-- Each size is rounded up to the next whole block, and the chosen drivers fit in the partition.
+- Each size is rounded up to the fewest whole blocks that hold it, and the chosen drivers fit in the partition.
 - No two chosen drivers conflict, each ships with all that it needs, and none is excluded.
 - Every driver is ranked, and then chosen or given a reason, as "How drivers are chosen" says.
 - A driver that's left out couldn't be added with its group even if every lower-priority driver were
@@ -188,7 +188,8 @@ within the limits on drivers, conflicts, needs, groups and the size of its JSON.
 **No route lets the wrong person act for a team.**
 - Only its owner changes who is in it, except that an engineer may leave.
 - Only its owner makes, lists or revokes its keys.
-- Only its people change its manifest, and the access checks open it only for them and its keys.
+- Only its people change its manifest, and the access checks open it only for them and its keys. The
+  only other code that can open one is the check of a manifest that's being saved.
 - The code that makes the reply for a manifest or a plan shows an outsider nothing of the manifest,
   even whether there is one.
 
